@@ -1,0 +1,14 @@
+# Notes
+
+## Open questions
+- **May a free be refused while a move is pending?** The spec doesn't say. Here it never is, so several moves can be pending at once. A page whose objects are all on their way out is *draining*. It isn't counted as partly used, and it stays with its class until those moves end. So a class can be over its budget by at most one page for each pending move.
+- **Does the ceiling on work cover the caller's own bytes?** Here a write of any length that fits its object is accepted, and its work depends on that length alone. Making the heap is the one call whose work grows with the heap.
+
+## Rules that must always hold
+1. My object holds what I last wrote to it, before, during and after a move, whatever happens to other objects.
+2. No class has more partly used pages than its tolerance, so I can work out its pages from its count of objects.
+3. With tolerance one and no move pending, a class uses exactly the fewest pages possible.
+4. A free moves at most one object, and only when its class would exceed its tolerance.
+5. No call does more work because the heap is larger, fuller or older, and no free or step copies more than one slice.
+6. A freed object's handle never reaches anything again, and a call that's refused changes nothing.
+7. No page or handle is ever lost: what I free can be used again, by any class.
