@@ -1,0 +1,119 @@
+// How pages are divided among size classes, and how many pages a number of objects can take.
+
+// A free slot holds the four-byte offset of the next one, which sets both ends of this range.
+pub type ByteSize = Int where 4 <= it < 1 << 32
+
+// Zero can't be kept, since objects seldom fill a whole number of pages.
+pub type Tolerance = Int where it >= 1
+
+// A class holds the objects of up to `size` bytes that are too large for the class before it. At
+// most `tolerance` of its pages are partly used.
+pub data SizeClass { size: ByteSize, tolerance: Tolerance = 1 }
+
+// The numbers are positions in the list of classes.
+pub type LayoutError = no_classes | not_ascending(Size) | larger_than_page(Size)
+
+LayoutError is Shown {
+  fn text(self) -> Text {
+    match self {
+      :no_classes => "a layout needs at least one size class"
+      :not_ascending(class) => "size class {class} isn't larger than the one before it"
+      :larger_than_page(class) => "size class {class} is larger than a page"
+    }
+  }
+}
+
+pub type Layout {
+  pub readonly page_size: ByteSize,
+  pub readonly classes: List<SizeClass>,
+  // A granule is the largest power of two that divides every class's size, so all the sizes that
+  // round up to the same number of granules have the same class.
+  granule_bits: Int where 0 <= it < 32,
+  class_by_granules: List<u32>,
+}
+  claim every class in @classes { class.size <= @page_size }
+
+// The classes go from smallest to largest, and other calls name one by its position in this list.
+pub fn Layout.new(page_size: ByteSize, classes: [SizeClass]) -> Layout fails LayoutError {
+  if classes.is_empty() { fail :no_classes }
+  for index, class in classes {
+    if class.size > page_size { fail :larger_than_page(index) }
+    if index > 0 and class.size <= classes[index - 1].size { fail :not_ascending(index) }
+  }
+
+  var granule_bits = 31
+  for class in classes {
+    granule_bits = min(granule_bits, u32(class.size).trailing_zeros())
+  }
+
+  var class_by_granules = List<u32>()
+  for index, class in classes {
+    class_by_granules.grow_to((class.size >> granule_bits) + 1, u32(index))
+  }
+
+  Layout { page_size, classes, granule_bits, class_by_granules }
+}
+
+// Returns the smallest class that holds an object of this size, or none if it's too large for all.
+pub fn Layout.class_of(self, size: Size) -> Size? {
+  granules = ((size - 1) >> @granule_bits) + 1
+  Size(try @class_by_granules.get(granules))
+}
+
+pub fn Layout.objects_per_page(self, class: Size) -> Size {
+  require class < @classes.size
+
+  claim result >= 1
+  claim result * @classes[class].size <= @page_size < (result + 1) * @classes[class].size
+
+  @page_size / @classes[class].size
+}
+
+// Returns the most pages that a class uses for this many objects, when it has no move pending.
+pub fn Layout.max_pages(self, class: Size, objects: Size) -> Size {
+  require class < @classes.size
+
+  // With tolerance one, the objects fit in that many pages and in no fewer.
+  spec per_page = @objects_per_page(class)
+
+  claim if @classes[class].tolerance == 1 { (result - 1) * per_page < objects <= result * per_page }
+
+  // At worst, each partly used page has a single object.
+  partial = min(@classes[class].tolerance, objects)
+  partial + (objects - partial) / @objects_per_page(class)
+}
+
+// Returns the most pages that a whole heap uses when no move is pending, given a count of objects
+// for each class.
+pub fn Layout.page_budget(self, counts: [Size]) -> Int {
+  require counts.size == @classes.size
+
+  var pages = 0
+  for class, count in counts { pages += @max_pages(class, count) }
+  pages
+}
+
+// However a class's objects are spread over its pages, they're within `max_pages` as long as no
+// page is empty and the tolerance is kept. `fills` has the number of objects in each page.
+pub proof fn max_pages_is_enough(layout: Layout, class: Size, objects: Size, fills: [Size]) {
+  require class < layout.classes.size
+
+  spec per_page = layout.objects_per_page(class)
+
+  require objects == fills.sum(), every fill in fills { 1 <= fill <= per_page }
+  require fills.count(fill => fill < per_page) <= layout.classes[class].tolerance
+
+  claim fills.size <= layout.max_pages(class, objects)
+
+  fewest_objects(fills, per_page)
+}
+
+proof fn fewest_objects(fills: [Size], per_page: Size) {
+  require every fill in fills { 1 <= fill <= per_page }
+
+  spec partial = fills.count(fill => fill < per_page)
+
+  claim fills.sum() >= partial + (fills.size - partial) * per_page
+
+  if fills.size > 0 { fewest_objects(fills[..fills.size - 1], per_page) }
+}
