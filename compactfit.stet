@@ -2,10 +2,20 @@
 
 pub module
 
+import ./src/heap
 import ./src/layout
+import ./src/pool
 
-pub type ByteSize = layout.ByteSize
 pub type Layout = layout.Layout
-pub type LayoutError = layout.LayoutError
 pub type SizeClass = layout.SizeClass
+pub type ByteSize = layout.ByteSize
 pub type Tolerance = layout.Tolerance
+pub type LayoutError = layout.LayoutError
+
+pub type Heap = heap.Heap
+pub type Limits = heap.Limits
+pub type Capacity = pool.Capacity
+pub type Handle = heap.Handle
+pub type Usage = heap.Usage
+pub type AllocateError = heap.AllocateError
+pub type AccessError = heap.AccessError

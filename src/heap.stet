@@ -1,0 +1,205 @@
+// The heap: its records, and the calls that users make.
+//
+// A handle names an object's record, which says where its bytes are. Each page chains its objects,
+// and each class chains its partly used pages, so no call has to search for anything.
+
+import ./layout { Layout, Tolerance }
+import ./pool { Capacity, Chain, Id, Pool }
+import ./slots { FreeSlots }
+
+// Memory that's filled with zeros is only mapped when it's first used, which would stall that call.
+const unwritten_byte: u8 = 0xa5
+
+// The serial number of a record that holds no object.
+const no_serial: u64 = 0
+
+pub data Limits { pages: Capacity, objects: Capacity }
+
+// Refers to an object wherever it moves. Nothing ties it to one heap, so use it only with the heap
+// that it came from. No two objects get the same serial number, as 64 bits last for centuries.
+pub type Handle { index: u32, serial: u64 }
+
+pub Handle is Equal
+
+pub table AllocateError | reason: Str {
+  too_large             | "the object is larger than the largest size class"
+  too_many_objects      | "the heap has as many objects as its limits allow"
+  out_of_pages          | "the object's class is full, and the heap has no free page"
+}
+
+pub AllocateError is Shown {
+  fn text(self) -> Text { @reason }
+}
+
+pub table AccessError | reason: Str {
+  stale_handle        | "the handle refers to no object"
+  out_of_bounds       | "the bytes aren't all inside the object"
+}
+
+pub AccessError is Shown {
+  fn text(self) -> Text { @reason }
+}
+
+// What one class holds now.
+pub data Usage { objects: Size, pages: Size, partial_pages: Size }
+
+type Slot { page: Id<Page>, offset: u32 }
+type Object { serial: u64, size: u32, slot: Slot }
+
+type Page {
+  class: u32,
+  residents: Chain<Object> = Chain.new(),
+  free_slots: FreeSlots = FreeSlots.new(),
+}
+
+type Class {
+  slot_size: u32,
+  slots_per_page: u32,
+  tolerance: Tolerance,
+  // New objects go in the first of these pages.
+  partial: Chain<Page> = Chain.new(),
+  object_count: u32 = 0,
+  page_count: u32 = 0,
+}
+
+pub type Heap {
+  pub readonly layout: Layout,
+  memory: List<u8>,
+  classes: List<Class>,
+  pages: Pool<Page>,
+  objects: Pool<Object>,
+  last_serial: u64 = no_serial,
+}
+
+// Takes and touches all the memory that the heap will ever use, so call it at startup.
+pub fn Heap.new(take layout: Layout, limits: Limits) -> Heap {
+  classes = List.filled_by(layout.classes.size, class => Class {
+    slot_size: u32(layout.classes[class].size),
+    slots_per_page: u32(layout.objects_per_page(class)),
+    tolerance: layout.classes[class].tolerance,
+  })
+
+  memory = List.filled(limits.pages * layout.page_size, unwritten_byte)
+  nowhere = Slot { page: Id<Page>(0), offset: 0 }
+  Heap {
+    layout,
+    memory,
+    classes,
+    pages: Pool.new(limits.pages, Page { class: 0 }),
+    objects: Pool.new(limits.objects, Object { serial: no_serial, size: 0, slot: nowhere }),
+  }
+}
+
+// Makes an object of exactly `size` bytes. They aren't cleared, since that would take longer for a
+// larger object, so until they're written they may hold what an earlier object left.
+pub fn Heap.allocate(edit self, size: Size) -> Handle fails AllocateError {
+  class_index = @layout.class_of(size) else fail :too_large
+  if @objects.vacancies == 0 { fail :too_many_objects }
+  page = @classes[class_index].partial.first else { @open_page(class_index) }
+
+  slot = @take_slot(page)
+  @last_serial += 1
+  id = @objects.acquire(Object { serial: @last_serial, size: u32(size), slot })
+  @objects.push_front(edit @pages.at(slot.page).residents, id)
+
+  edit class = @classes[class_index]
+  class.object_count += 1
+  if @pages.at(page).residents.size == class.slots_per_page {
+    @pages.unlink(edit class.partial, page)
+  }
+
+  Handle { index: u32(id), serial: @last_serial }
+}
+
+pub fn Heap.free(edit self, handle: Handle) fails AccessError {
+  id = @find(handle) else fail :stale_handle
+  hole = @remove_object(id)
+
+  edit class = @classes[@pages.at(hole.page).class]
+  class.object_count -= 1
+  was_full = @pages.at(hole.page).residents.size + 1 == class.slots_per_page
+  if was_full { @pages.push_front(edit class.partial, hole.page) }
+  @release_slot(hole)
+  @close_if_empty(hole.page)
+}
+
+pub fn Heap.has(self, handle: Handle) -> Bool { @find(handle) is not none }
+
+// Borrows all of an object's bytes, without copying them.
+pub fn Heap.bytes(self, handle: Handle) -> [u8] fails AccessError {
+  object = @objects.at(@find(handle) else fail :stale_handle)
+  start = @address(object.slot)
+  @memory[start..start + object.size]
+}
+
+// Overwrites part of an object, starting `offset` bytes into it.
+pub fn Heap.write(edit self, handle: Handle, offset: Int, bytes: [u8]) fails AccessError {
+  object = @objects.at(@find(handle) else fail :stale_handle)
+  if not 0 <= offset <= object.size - bytes.size { fail :out_of_bounds }
+  @store(object.slot, offset, bytes)
+}
+
+pub fn Heap.usage(self, class: Size) -> Usage {
+  require class < @layout.classes.size
+
+  state = @classes[class]
+  Usage { objects: state.object_count, pages: state.page_count, partial_pages: state.partial.size }
+}
+
+// The number of pages that belong to no class.
+pub fn Heap.free_pages(self) -> Size { @pages.vacancies }
+
+fn Heap.find(self, handle: Handle) -> Id<Object>? {
+  id = try @objects.id_at(handle.index)
+  if @objects.at(id).serial == handle.serial { id } else { none }
+}
+
+// Returns the hole that the object leaves, which the caller has to fill or release.
+fn Heap.remove_object(edit self, id: Id<Object>) -> Slot {
+  hole = @objects.at(id).slot
+  @objects.at(id).serial = no_serial
+  @objects.unlink(edit @pages.at(hole.page).residents, id)
+  @objects.release(id)
+  hole
+}
+
+// Adds a page with no residents to a class's partly used ones.
+fn Heap.open_page(edit self, class_index: Size) -> Id<Page> fails AllocateError {
+  if @pages.vacancies == 0 { fail :out_of_pages }
+
+  edit class = @classes[class_index]
+  page = @pages.acquire(Page { class: u32(class_index) })
+  class.page_count += 1
+  @pages.push_front(edit class.partial, page)
+  page
+}
+
+// Gives up a partly used page, if it has lost its last resident.
+fn Heap.close_if_empty(edit self, page: Id<Page>) {
+  if @pages.at(page).residents.size > 0 { return }
+
+  edit class = @classes[@pages.at(page).class]
+  @pages.unlink(edit class.partial, page)
+  class.page_count -= 1
+  @pages.release(page)
+}
+
+fn Heap.take_slot(edit self, id: Id<Page>) -> Slot {
+  start = @page_start(id)
+  edit page = @pages.at(id)
+  Slot { page: id, offset: page.free_slots.pop(@memory[start..], @classes[page.class].slot_size) }
+}
+
+fn Heap.release_slot(edit self, slot: Slot) {
+  start = @page_start(slot.page)
+  @pages.at(slot.page).free_slots.push(edit @memory[start..], slot.offset)
+}
+
+fn Heap.store(edit self, slot: Slot, offset: Int, bytes: [u8]) {
+  start = @address(slot) + offset
+  @memory[start..start + bytes.size].copy_from(bytes)
+}
+
+fn Heap.page_start(self, page: Id<Page>) -> Int { Int(page) * @layout.page_size }
+
+fn Heap.address(self, slot: Slot) -> Int { @page_start(slot.page) + slot.offset }

@@ -1,0 +1,26 @@
+// The free slots of one page. They form a stack, linked through their own first four bytes, that
+// ends at the part of the page that has never been used. So a page needs no formatting when it
+// joins a class, however many slots it has.
+
+pub type FreeSlots { first: u32, unused_from: u32 }
+
+pub fn FreeSlots.new() -> FreeSlots { FreeSlots { first: 0, unused_from: 0 } }
+
+// Returns the offset of a free slot. The page has to have one.
+pub fn FreeSlots.pop(edit self, page: [u8], slot_size: u32) -> u32 {
+  offset = @first
+  if offset == @unused_from {
+    @unused_from += slot_size
+    @first = @unused_from
+  } else {
+    @first = page.load_le32(offset)
+  }
+
+  offset
+}
+
+// This overwrites the start of the slot.
+pub fn FreeSlots.push(edit self, edit page: [u8], offset: u32) {
+  page.store_le32(offset, @first)
+  @first = offset
+}
