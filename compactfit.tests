@@ -1,6 +1,6 @@
 // A page holds four objects of class 0, two of class 1 or one of class 2.
-fn small_heap(pages: Capacity = 8, objects: Capacity = 100) -> Heap {
-  classes = [16, 30, 64].map(size => SizeClass { size })
+fn small_heap(pages: Capacity = 8, objects: Capacity = 100, tolerance: Tolerance = 1) -> Heap {
+  classes = [16, 30, 64].map(size => SizeClass { size, tolerance })
   Heap.new(Layout.new(64, classes), Limits { pages, objects })
 }
 
@@ -70,4 +70,33 @@ test "a page that one class has emptied can go to another" {
   large = heap.allocate(64)
   heap.write(large, 0, [u8(0); 64])
   for number in 0..4 { expect heap.bytes(handles[number]) == pattern(number) }
+}
+
+test "a hole that would make a second partly used page is filled from the first" {
+  var heap = small_heap()
+  handles = populate(edit heap, 5)
+  heap.free(handles[0])
+  expect heap.usage(0) is Usage { pages: 1, partial_pages: 0, moves_begun: 1, .. }
+  for number in 1..5 { expect heap.bytes(handles[number]) == pattern(number) }
+}
+
+test "nothing moves until a class would exceed its tolerance" {
+  var heap = small_heap(tolerance: 3)
+  handles = populate(edit heap, 16)
+  for number in [0, 4, 8, 9] { heap.free(handles[number]) }
+  expect heap.usage(0) is Usage { partial_pages: 3, moves_begun: 0, .. }
+
+  heap.free(handles[12])
+  expect heap.usage(0) is Usage { partial_pages: 3, moves_begun: 1, .. }
+}
+
+test "a class can need every page of its budget" {
+  var heap = small_heap(tolerance: 3)
+  handles = populate(edit heap, 16)
+  for number in 0..12 {
+    if number % 4 > 0 { heap.free(handles[number]) }
+  }
+
+  expect heap.usage(0) is Usage { objects: 7, pages: 4, .. }
+  expect heap.layout.max_pages(0, 7) == 4
 }

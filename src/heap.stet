@@ -3,6 +3,8 @@
 // A handle names an object's record, which says where its bytes are. Each page chains its objects,
 // and each class chains its partly used pages, so no call has to search for anything.
 
+part moves
+
 import ./layout { Layout, Tolerance }
 import ./pool { Capacity, Chain, Id, Pool }
 import ./slots { FreeSlots }
@@ -40,8 +42,8 @@ pub AccessError is Shown {
   fn text(self) -> Text { @reason }
 }
 
-// What one class holds now.
-pub data Usage { objects: Size, pages: Size, partial_pages: Size }
+// What one class holds now, and how many moves it has ever begun.
+pub data Usage { objects: Size, pages: Size, partial_pages: Size, moves_begun: Int }
 
 type Slot { page: Id<Page>, offset: u32 }
 type Object { serial: u64, size: u32, slot: Slot }
@@ -56,10 +58,12 @@ type Class {
   slot_size: u32,
   slots_per_page: u32,
   tolerance: Tolerance,
-  // New objects go in the first of these pages.
+  // A page joins the front of this chain when it stops being full, and new objects go there. The
+  // page at the back has had the longest to empty, so it's designated to fill holes.
   partial: Chain<Page> = Chain.new(),
   object_count: u32 = 0,
   page_count: u32 = 0,
+  moves_begun: Int = 0,
 }
 
 pub type Heap {
@@ -111,6 +115,8 @@ pub fn Heap.allocate(edit self, size: Size) -> Handle fails AllocateError {
   Handle { index: u32(id), serial: @last_serial }
 }
 
+// Frees an object. If its hole would give the class more partly used pages than it tolerates, one
+// other object moves into the hole.
 pub fn Heap.free(edit self, handle: Handle) fails AccessError {
   id = @find(handle) else fail :stale_handle
   hole = @remove_object(id)
@@ -118,9 +124,13 @@ pub fn Heap.free(edit self, handle: Handle) fails AccessError {
   edit class = @classes[@pages.at(hole.page).class]
   class.object_count -= 1
   was_full = @pages.at(hole.page).residents.size + 1 == class.slots_per_page
-  if was_full { @pages.push_front(edit class.partial, hole.page) }
-  @release_slot(hole)
-  @close_if_empty(hole.page)
+  if was_full and class.partial.size >= class.tolerance {
+    @fill_hole(hole)
+  } else {
+    if was_full { @pages.push_front(edit class.partial, hole.page) }
+    @release_slot(hole)
+    @close_if_empty(hole.page)
+  }
 }
 
 pub fn Heap.has(self, handle: Handle) -> Bool { @find(handle) is not none }
@@ -143,7 +153,12 @@ pub fn Heap.usage(self, class: Size) -> Usage {
   require class < @layout.classes.size
 
   state = @classes[class]
-  Usage { objects: state.object_count, pages: state.page_count, partial_pages: state.partial.size }
+  Usage {
+    objects: state.object_count,
+    pages: state.page_count,
+    partial_pages: state.partial.size,
+    moves_begun: state.moves_begun,
+  }
 }
 
 // The number of pages that belong to no class.
