@@ -1,0 +1,172 @@
+// Runs a heap beside a plain Map of byte lists, and checks the spec's rules after every call. The
+// model sees where each object is, and works out classes, partly used pages and moves for itself.
+
+import compactfit { AllocateError, Handle, Heap, Layout, Limits, SizeClass }
+import random
+import ../src/heap { Home, audit, home_of }
+
+const page_size = 48
+const class_sizes = [4, 11, 16, 24, 48]  // That's 12, 4, 3, 2 and 1 to a page.
+
+type SmallTolerance = Int where 1 <= it <= 3
+
+data Setup {
+  tolerances: [SmallTolerance; 5],
+  pages: Int where 0 <= it <= 16,
+  objects: Int where 0 <= it <= 60,
+}
+
+type Request = Int where 0 <= it <= page_size + 1
+
+// A u8 picks one of the live objects, or a position in one.
+type Call = allocate(Request) | free(u8) | write(u8, u8, u8)
+
+type Trial {
+  setup: Setup,
+  heap: Heap,
+  contents: Map<Handle, List<u8>> = Map(),
+  freed: Set<Handle> = Set(),
+  rng: random.Rng = random.new(1),
+}
+
+fn Trial.new(setup: Setup) -> Trial {
+  classes =
+    List.filled_by(5, at => SizeClass { size: class_sizes[at], tolerance: setup.tolerances[at] })
+  limits = Limits { pages: setup.pages, objects: setup.objects }
+  Trial { setup, heap: Heap.new(Layout.new(page_size, classes), limits) }
+}
+
+fn Trial.make(edit self, call: Call) {
+  match call {
+    :allocate(size) => @allocate(size)
+    :free(pick) => if @picked(pick) is some(handle) { @free(handle) }
+    :write(pick, from, to) => if @picked(pick) is some(handle) { @write(handle, from, to) }
+  }
+
+  @check_rules()
+}
+
+fn Trial.picked(self, pick: u8) -> Handle? {
+  if @contents.is_empty() { none } else { @contents.keys()[Int(pick) % @contents.size] }
+}
+
+fn Trial.allocate(edit self, size: Request) {
+  if @refusal(size) is some(reason) {
+    before = copy @heap
+    refusal: AllocateError? = {
+      _ = @heap.allocate(size)
+      none
+    } catch error {
+      error
+    }
+
+    expect refusal == reason and @heap == before
+    return
+  }
+
+  handle = @heap.allocate(size)
+  expect not @contents.has(handle) and not @freed.has(handle)
+  bytes = @rng.bytes(size)
+  @heap.write(handle, 0, bytes)
+  @contents[handle] = bytes
+}
+
+fn Trial.refusal(self, size: Request) -> AllocateError? {
+  class = class_of(size) else return :too_large
+  if @contents.size == @setup.objects { return :too_many_objects }
+  has_room = @fills(class).sum() < @heap.usage(class).pages * per_page(class)
+  if has_room or @heap.free_pages() > 0 { none } else { :out_of_pages }
+}
+
+fn Trial.free(edit self, handle: Handle) {
+  size = @contents.get(handle)?.size else panic("only live objects are picked")
+  class = class_of(size) else panic("a live object has a class")
+  before = @homes()
+  page = home_of(@heap, handle).page
+  fill = before.count((_, home) => home.page == page)
+  partial = @fills(class).count(each => each < per_page(class))
+  would_exceed = fill == per_page(class) and fill > 1 and partial + 1 > @setup.tolerances[class]
+  moves_before = @heap.usage(class).moves_begun
+
+  @heap.free(handle)
+  _ = @contents.swap_remove(handle)
+  @freed.add(handle)
+
+  expect @homes().count((other, home) => before.get(other) != home) == Int(would_exceed)
+  expect @heap.usage(class).moves_begun == moves_before + Int(would_exceed)
+  expect not @heap.has(handle)
+}
+
+fn Trial.write(edit self, handle: Handle, from: u8, to: u8) {
+  edit content = @contents.get(handle) else panic("only live objects are picked")
+  start = Int(from) % (content.size + 1)
+  bytes = @rng.bytes(Int(to) % (content.size - start + 1))
+  @heap.write(handle, start, bytes)
+  content[start..start + bytes.size].copy_from(bytes)
+}
+
+fn Trial.check_rules(self) {
+  audit(@heap)
+  for handle, content in @contents { expect @heap.bytes(handle) == content }
+
+  var pages = @heap.free_pages()
+  for class, tolerance in @setup.tolerances {
+    fills = @fills(class)
+    usage = @heap.usage(class)
+    expect usage.objects == fills.sum()
+    expect usage.partial_pages == fills.count(fill => fill < per_page(class))
+    expect usage.partial_pages <= tolerance
+    expect usage.pages == fills.size
+    expect fills.size <= @heap.layout.max_pages(class, usage.objects)
+    if tolerance == 1 { expect fills.size == fills.sum().ceil_div(per_page(class)) }
+    pages += usage.pages
+  }
+
+  expect pages == @setup.pages
+}
+
+fn Trial.homes(self) -> Map<Handle, Home> {
+  Map.of(@contents.keys(), handle => (handle, home_of(@heap, handle)))
+}
+
+// The number of objects in each page that's home to some of a class's objects.
+fn Trial.fills(self, class: Size) -> List<Int> {
+  var by_page = Map<Int, Int>()
+  for handle, content in @contents {
+    if class_of(content.size) == class { by_page.increment(home_of(@heap, handle).page) }
+  }
+
+  by_page.values()
+}
+
+fn class_of(size: Int) -> Size? { class_sizes.find_where(limit => size <= limit) }
+
+fn per_page(class: Size) -> Int { page_size / class_sizes[class] }
+
+test "any calls keep the rules" (setup: Setup, calls: List<Call>) {
+  var trial = Trial.new(setup)
+  for call in calls { trial.make(call) }
+}
+
+// Generated lists are too short to fill several pages of one class, and few objects move until
+// then.
+test "the rules hold while a heap fills and empties in waves" {
+  favorite = each(0..4)
+  tolerances: [SmallTolerance; 5] = each([1, 1, 1, 1, 1], [2, 3, 2, 3, 2])
+  var trial = Trial.new(Setup { tolerances, pages: 14, objects: 60 }), rng = random.new(favorite)
+  for turn in 0..600 {
+    trial.make(random_call(edit rng, class_sizes[favorite], is_filling: turn % 200 < 110))
+  }
+
+  expect trial.heap.usage(favorite).moves_begun > 0
+  while not trial.contents.is_empty() { trial.make(:free(0)) }
+  expect trial.heap.free_pages() == 14
+  expect not trial.freed.any(handle => trial.heap.has(handle))
+}
+
+fn random_call(edit rng: random.Rng, usual_size: Request, is_filling: Bool) -> Call {
+  pick = u8(rng.below(256))
+  if rng.chance(0.2) { return :write(pick, u8(rng.below(256)), u8(rng.below(256))) }
+  if rng.chance(if is_filling { 0.2 } else { 0.75 }) { return :free(pick) }
+  :allocate(if rng.chance(0.9) { usual_size } else { rng.below(page_size + 2) })
+}
