@@ -15,6 +15,7 @@ pub type LayoutError = layout.LayoutError
 pub type Heap = heap.Heap
 pub type Limits = heap.Limits
 pub type Capacity = pool.Capacity
+pub type SliceSize = heap.SliceSize
 pub type Handle = heap.Handle
 pub type Usage = heap.Usage
 pub type AllocateError = heap.AllocateError

@@ -1,7 +1,12 @@
 // A page holds four objects of class 0, two of class 1 or one of class 2.
-fn small_heap(pages: Capacity = 8, objects: Capacity = 100, tolerance: Tolerance = 1) -> Heap {
+fn small_heap(
+  pages: Capacity = 8,
+  objects: Capacity = 100,
+  tolerance: Tolerance = 1,
+  slice_size: SliceSize = 64,
+) -> Heap {
   classes = [16, 30, 64].map(size => SizeClass { size, tolerance })
-  Heap.new(Layout.new(64, classes), Limits { pages, objects })
+  Heap.new(Layout.new(64, classes), Limits { pages, objects, slice_size })
 }
 
 // Every byte depends on its position and on the object's number.
@@ -99,4 +104,77 @@ test "a class can need every page of its budget" {
 
   expect heap.usage(0) is Usage { objects: 7, pages: 4, .. }
   expect heap.layout.max_pages(0, 7) == 4
+}
+
+// Object 4 is moving into the hole that object 0 left, and 5 of its 16 bytes have been copied.
+fn heap_in_mid_move() -> (Heap, List<Handle>) {
+  var heap = small_heap(pages: 2, slice_size: 5)
+  handles = populate(edit heap, 5)
+  heap.free(handles[0])
+  (heap, handles)
+}
+
+test "a large move takes a call for each slice, and then gives up its page" {
+  var (heap, handles) = heap_in_mid_move()
+  for _ in 0..3 {
+    expect heap.usage(0) is Usage { pages: 2, draining_pages: 1, pending_moves: 1, .. }
+    heap.step()
+    expect heap.bytes(handles[4]) == pattern(4)
+  }
+
+  expect heap.pending_moves() == 0 and heap.usage(0).pages == 1
+}
+
+test "any write at any point in a move is kept" {
+  var (heap, handles) = heap_in_mid_move()
+  for _ in 0..each(0..3) { heap.step() }
+  start = each(0..16)
+  end = each(start..17)
+  var expected = pattern(4)
+  expected[start..end].fill(0xff)
+
+  heap.write(handles[4], start, expected[start..end])
+  while heap.pending_moves() > 0 {
+    expect heap.bytes(handles[4]) == expected
+    heap.step()
+  }
+
+  expect heap.bytes(handles[4]) == expected
+}
+
+test "freeing a moving object frees both of its slots" {
+  var (heap, handles) = heap_in_mid_move()
+  heap.free(handles[4])
+  expect heap.usage(0) is Usage { objects: 3, pages: 1, pending_moves: 0, .. }
+}
+
+test "an allocation takes the hole, and spares the moving object its move" {
+  var (heap, handles) = heap_in_mid_move()
+  newcomer = populate(edit heap, 1)[0]
+  expect heap.usage(0) is Usage { objects: 5, pages: 2, pending_moves: 0, .. }
+  expect heap.bytes(handles[4]) == pattern(4) and heap.bytes(newcomer) == pattern(0)
+}
+
+test "a moving object is sent on when its target's page has to empty" {
+  var heap = small_heap(slice_size: 5)
+  handles = populate(edit heap, 9)
+  for number in 0..5 { heap.free(handles[number]) }
+  expect heap.usage(0) is Usage { pages: 2, pending_moves: 1, moves_begun: 2, .. }
+
+  for _ in 0..3 { heap.step() }
+  expect heap.usage(0) is Usage { pages: 1, pending_moves: 0, .. }
+  for number in 5..9 { expect heap.bytes(handles[number]) == pattern(number) }
+}
+
+test "frees go on being accepted however many moves are pending" {
+  var heap = small_heap(pages: 100, objects: 400, slice_size: 8)
+  handles = populate(edit heap, 400)
+  for number in 0..400 by 4 { heap.free(handles[number]) }
+  expect heap.usage(0) is Usage { pages: 100, draining_pages: 25, pending_moves: 75, .. }
+
+  for _ in 0..75 { heap.step() }
+  expect heap.usage(0) is Usage { pages: 75, pending_moves: 0, .. }
+  for number, handle in handles {
+    if number % 4 > 0 { expect heap.bytes(handle) == pattern(number) }
+  }
 }

@@ -15,7 +15,15 @@ const unwritten_byte: u8 = 0xa5
 // The serial number of a record that holds no object.
 const no_serial: u64 = 0
 
-pub data Limits { pages: Capacity, objects: Capacity }
+pub type SliceSize = Int where it >= 1
+
+pub data Limits {
+  pages: Capacity,
+  // The most objects that can be live at once, in all classes.
+  objects: Capacity,
+  // The most bytes that one `free` or `step` copies. An object that's larger moves in slices.
+  slice_size: SliceSize,
+}
 
 // Refers to an object wherever it moves. Nothing ties it to one heap, so use it only with the heap
 // that it came from. No two objects get the same serial number, as 64 bits last for centuries.
@@ -43,14 +51,25 @@ pub AccessError is Shown {
 }
 
 // What one class holds now, and how many moves it has ever begun.
-pub data Usage { objects: Size, pages: Size, partial_pages: Size, moves_begun: Int }
+pub data Usage {
+  objects: Size,
+  // All of its pages: full, partly used and draining.
+  pages: Size,
+  partial_pages: Size,
+  // Pages whose objects are all moving out.
+  draining_pages: Size,
+  pending_moves: Size,
+  moves_begun: Int,
+}
 
 type Slot { page: Id<Page>, offset: u32 }
-type Object { serial: u64, size: u32, slot: Slot }
+type Object { serial: u64, size: u32, slot: Slot, move: Id<Move>? = none }
 
 type Page {
   class: u32,
   residents: Chain<Object> = Chain.new(),
+  // The pending moves whose source slots are here.
+  departures: Chain<Move> = Chain.new(),
   free_slots: FreeSlots = FreeSlots.new(),
 }
 
@@ -61,17 +80,24 @@ type Class {
   // A page joins the front of this chain when it stops being full, and new objects go there. The
   // page at the back has had the longest to empty, so it's designated to fill holes.
   partial: Chain<Page> = Chain.new(),
+  // Pages that have departures and no residents.
+  draining: Chain<Page> = Chain.new(),
   object_count: u32 = 0,
   page_count: u32 = 0,
+  pending_moves: u32 = 0,
   moves_begun: Int = 0,
 }
 
 pub type Heap {
   pub readonly layout: Layout,
+  pub readonly slice_size: SliceSize,
   memory: List<u8>,
   classes: List<Class>,
   pages: Pool<Page>,
   objects: Pool<Object>,
+  moves: Pool<Move>,
+  turns: Pool<Turn>,
+  queue: Chain<Turn> = Chain.new(),
   last_serial: u64 = no_serial,
 }
 
@@ -84,13 +110,20 @@ pub fn Heap.new(take layout: Layout, limits: Limits) -> Heap {
   })
 
   memory = List.filled(limits.pages * layout.page_size, unwritten_byte)
-  nowhere = Slot { page: Id<Page>(0), offset: 0 }
+  max_moves = max_pending_moves(classes, limits)
+
+  // These only fill the fields of vacant records.
+  slot = Slot { page: Id<Page>(0), offset: 0 }
+  object = Id<Object>(0)
   Heap {
     layout,
+    slice_size: limits.slice_size,
     memory,
     classes,
     pages: Pool.new(limits.pages, Page { class: 0 }),
-    objects: Pool.new(limits.objects, Object { serial: no_serial, size: 0, slot: nowhere }),
+    objects: Pool.new(limits.objects, Object { serial: no_serial, size: 0, slot }),
+    moves: Pool.new(max_moves, Move { object, target: slot, copied: 0, turn: Id<Turn>(0) }),
+    turns: Pool.new(max_moves, Turn { object }),
   }
 }
 
@@ -101,7 +134,11 @@ pub fn Heap.allocate(edit self, size: Size) -> Handle fails AllocateError {
   if @objects.vacancies == 0 { fail :too_many_objects }
   page = @classes[class_index].partial.first else { @open_page(class_index) }
 
-  slot = @take_slot(page)
+  slot = match @pages.at(page).departures.first {
+    some(move) => @undo_move(move)
+    none => @take_slot(page)
+  }
+
   @last_serial += 1
   id = @objects.acquire(Object { serial: @last_serial, size: u32(size), slot })
   @objects.push_front(edit @pages.at(slot.page).residents, id)
@@ -116,7 +153,8 @@ pub fn Heap.allocate(edit self, size: Size) -> Handle fails AllocateError {
 }
 
 // Frees an object. If its hole would give the class more partly used pages than it tolerates, one
-// other object moves into the hole.
+// other object moves into the hole. If that one is larger than a slice, `step` has to finish the
+// move.
 pub fn Heap.free(edit self, handle: Handle) fails AccessError {
   id = @find(handle) else fail :stale_handle
   hole = @remove_object(id)
@@ -147,6 +185,7 @@ pub fn Heap.write(edit self, handle: Handle, offset: Int, bytes: [u8]) fails Acc
   object = @objects.at(@find(handle) else fail :stale_handle)
   if not 0 <= offset <= object.size - bytes.size { fail :out_of_bounds }
   @store(object.slot, offset, bytes)
+  if object.move is some(move) { @mirror_write(move, offset, bytes) }
 }
 
 pub fn Heap.usage(self, class: Size) -> Usage {
@@ -157,6 +196,8 @@ pub fn Heap.usage(self, class: Size) -> Usage {
     objects: state.object_count,
     pages: state.page_count,
     partial_pages: state.partial.size,
+    draining_pages: state.draining.size,
+    pending_moves: state.pending_moves,
     moves_begun: state.moves_begun,
   }
 }
@@ -171,6 +212,7 @@ fn Heap.find(self, handle: Handle) -> Id<Object>? {
 
 // Returns the hole that the object leaves, which the caller has to fill or release.
 fn Heap.remove_object(edit self, id: Id<Object>) -> Slot {
+  if @objects.at(id).move is some(move) { @finish_move(move) }
   hole = @objects.at(id).slot
   @objects.at(id).serial = no_serial
   @objects.unlink(edit @pages.at(hole.page).residents, id)
@@ -180,11 +222,16 @@ fn Heap.remove_object(edit self, id: Id<Object>) -> Slot {
 
 // Adds a page with no residents to a class's partly used ones.
 fn Heap.open_page(edit self, class_index: Size) -> Id<Page> fails AllocateError {
-  if @pages.vacancies == 0 { fail :out_of_pages }
-
   edit class = @classes[class_index]
-  page = @pages.acquire(Page { class: u32(class_index) })
-  class.page_count += 1
+  page = if class.draining.first is some(draining) {
+    @pages.unlink(edit class.draining, draining)
+    draining
+  } else {
+    if @pages.vacancies == 0 { fail :out_of_pages }
+    class.page_count += 1
+    @pages.acquire(Page { class: u32(class_index) })
+  }
+
   @pages.push_front(edit class.partial, page)
   page
 }
@@ -195,6 +242,15 @@ fn Heap.close_if_empty(edit self, page: Id<Page>) {
 
   edit class = @classes[@pages.at(page).class]
   @pages.unlink(edit class.partial, page)
+  @pages.push_front(edit class.draining, page)
+  @release_if_drained(page)
+}
+
+fn Heap.release_if_drained(edit self, page: Id<Page>) {
+  if @pages.at(page).residents.size > 0 or @pages.at(page).departures.size > 0 { return }
+
+  edit class = @classes[@pages.at(page).class]
+  @pages.unlink(edit class.draining, page)
   class.page_count -= 1
   @pages.release(page)
 }

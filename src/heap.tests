@@ -1,6 +1,6 @@
 // Looks inside a heap, for the model tests in tests/.
 
-// An object's page, and its offset there.
+// An object's page, and its offset there. A moving object's home is where it's going.
 pub data Home { page: Int, offset: Int }
 
 pub fn home_of(heap: Heap, handle: Handle) -> Home {
@@ -8,7 +8,10 @@ pub fn home_of(heap: Heap, handle: Handle) -> Home {
   Home { page: Int(slot.page), offset: slot.offset }
 }
 
-fn Heap.home(self, id: Id<Object>) -> Slot { @objects.at(id).slot }
+fn Heap.home(self, id: Id<Object>) -> Slot {
+  object = @objects.at(id)
+  if object.move is some(move) { @moves.at(move).target } else { object.slot }
+}
 
 // Recounts all that a heap keeps track of.
 pub fn audit(heap: Heap) {
@@ -16,10 +19,18 @@ pub fn audit(heap: Heap) {
   for page in pages { audit_page(heap, page) }
   expect pages.sum(id => Int(heap.pages.at(id).residents.size)) == pool.in_use(heap.objects).size
 
+  moves = pool.in_use(heap.moves)
+  queued = pool.members(heap.turns, heap.queue).map(turn => heap.turns.at(turn).object)
+  expect queued.size == moves.size and pool.in_use(heap.turns).size == moves.size
+  expect Set.of(queued.filter_map(object => heap.objects.at(object).move)) == Set.of(moves)
+
   for index, class in heap.classes {
     owned = pages.filter(id => heap.pages.at(id).class == index)
     partial = owned.filter(id => 0 < heap.pages.at(id).residents.size < class.slots_per_page)
+    draining = owned.filter(id => heap.pages.at(id).residents.size == 0)
     expect class.page_count == owned.size
+    expect class.pending_moves == owned.sum(id => Int(heap.pages.at(id).departures.size))
+    expect Set.of(pool.members(heap.pages, class.draining)) == Set.of(draining)
     expect Set.of(pool.members(heap.pages, class.partial)) == Set.of(partial)
   }
 }
@@ -28,7 +39,9 @@ pub fn audit(heap: Heap) {
 fn audit_page(heap: Heap, id: Id<Page>) {
   page = heap.pages.at(id)
   class = heap.classes[page.class]
-  taken = pool.members(heap.objects, page.residents).map(object => heap.home(object))
+  homes = pool.members(heap.objects, page.residents).map(object => heap.home(object))
+  leavers = pool.members(heap.moves, page.departures).map(move => heap.moves.at(move).object)
+  taken = homes + leavers.map(object => heap.objects.at(object).slot)
   expect not taken.is_empty() and taken.all(slot => slot.page == id)
 
   var offsets = taken.map(slot => Int(slot.offset)), free_slots = copy page.free_slots

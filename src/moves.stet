@@ -1,6 +1,39 @@
-// Filling a hole by moving an object into it.
+// Filling a hole by moving an object into it, at once or in slices.
+//
+// A moving object is a resident of its target's page from the start, so pages fill and empty just
+// as if the move were instant. But its source slot keeps all of its bytes until the last slice is
+// copied. So a read never has to join two halves, and a move can be dropped at any point.
+//
+// A source slot is room that no other object can have yet. So when an allocation picks its page,
+// the move is undone, and the new object takes the target instead. That's why a full page has no
+// departures, and why a class with a move pending never needs another page.
 
 part of heap
+
+// The first `copied` bytes of the target are the same as the object's.
+type Move { object: Id<Object>, target: Slot, copied: u32, turn: Id<Turn> }
+
+// A moving object's place in the queue. It's a record apart from the Move, since that one is
+// already in a chain: its source page's departures.
+type Turn { object: Id<Object> }
+
+// Copies one slice of the oldest pending move, if there is one.
+pub fn Heap.step(edit self) {
+  turn = @queue.first else return
+  object = @objects.at(@turns.at(turn).object)
+  move = object.move else panic("an object in the queue is moving")
+  @copy_slice(move)
+  if @moves.at(move).copied == object.size { @finish_move(move) }
+}
+
+// The number of moves, in all classes, that are waiting for more calls of `step`.
+pub fn Heap.pending_moves(self) -> Size { @queue.size }
+
+// Only an object that's larger than a slice can be left pending, and then it holds two slots.
+fn max_pending_moves(classes: [Class], limits: Limits) -> Capacity {
+  smallest = classes.first_where(class => class.slot_size > limits.slice_size) else return 0
+  min(limits.objects, limits.pages * Int(smallest.slots_per_page) / 2)
+}
 
 // Moves one object from the class's designated page, so that the hole's page stays full.
 fn Heap.fill_hole(edit self, hole: Slot) {
@@ -11,14 +44,83 @@ fn Heap.fill_hole(edit self, hole: Slot) {
   mover = @pages.at(designated).residents.first else panic("a partly used page has a resident")
   @change_residence(mover, designated, hole.page)
 
+  // If it's still on its way to the designated page, it starts again and goes straight to the hole.
+  if @objects.at(mover).move is some(earlier) { @release_slot(@end_move(earlier).target) }
+
   object = @objects.at(mover)
-  @memory.copy_items(@address(object.slot), @address(hole), object.size)
-  @release_slot(object.slot)
-  @objects.at(mover).slot = hole
+  if object.size <= @slice_size {
+    @memory.copy_items(@address(object.slot), @address(hole), object.size)
+    @change_slot(mover, hole)
+  } else {
+    @copy_slice(@begin_move(mover, hole))
+  }
+
   @close_if_empty(designated)
+}
+
+fn Heap.begin_move(edit self, object: Id<Object>, target: Slot) -> Id<Move> {
+  turn = @turns.acquire(Turn { object })
+  @turns.push_back(edit @queue, turn)
+  id = @moves.acquire(Move { object, target, copied: 0, turn })
+  @objects.at(object).move = id
+
+  edit source = @pages.at(@objects.at(object).slot.page)
+  @moves.push_front(edit source.departures, id)
+  @classes[source.class].pending_moves += 1
+  id
+}
+
+fn Heap.copy_slice(edit self, id: Id<Move>) {
+  move = @moves.at(id)
+  object = @objects.at(move.object)
+  size = min(Int(object.size - move.copied), @slice_size)
+  @memory.copy_items(@address(object.slot) + move.copied, @address(move.target) + move.copied, size)
+  @moves.at(id).copied += u32(size)
+}
+
+// Repeats a write in the part of the target that has been copied, which no later slice will cover.
+fn Heap.mirror_write(edit self, id: Id<Move>, offset: Int, bytes: [u8]) {
+  move = @moves.at(id)
+  if offset < move.copied {
+    @store(move.target, offset, bytes.first_items(move.copied - offset))
+  }
+}
+
+// Leaves the object in its target slot, whether or not all of its bytes have got there.
+fn Heap.finish_move(edit self, id: Id<Move>) {
+  move = @end_move(id)
+  source = @objects.at(move.object).slot.page
+  @change_slot(move.object, move.target)
+  @release_if_drained(source)
+}
+
+// Leaves the object in its source slot, and returns the hole that it was to fill.
+fn Heap.undo_move(edit self, id: Id<Move>) -> Slot {
+  move = @end_move(id)
+  @change_residence(move.object, move.target.page, @objects.at(move.object).slot.page)
+  move.target
+}
+
+// Removes a move from the heap's records. The caller decides what becomes of its two slots.
+fn Heap.end_move(edit self, id: Id<Move>) -> Move {
+  move = @moves.at(id)
+  edit source = @pages.at(@objects.at(move.object).slot.page)
+  @moves.unlink(edit source.departures, id)
+  @classes[source.class].pending_moves -= 1
+
+  @objects.at(move.object).move = none
+  @turns.unlink(edit @queue, move.turn)
+  @turns.release(move.turn)
+  @moves.release(id)
+  move
 }
 
 fn Heap.change_residence(edit self, object: Id<Object>, from: Id<Page>, to: Id<Page>) {
   @objects.unlink(edit @pages.at(from).residents, object)
   @objects.push_back(edit @pages.at(to).residents, object)
+}
+
+fn Heap.change_slot(edit self, object: Id<Object>, to: Slot) {
+  @release_slot(@objects.at(object).slot)
+  @objects.at(object).slot = to
 }

@@ -23,8 +23,6 @@ pub fn Pool.new(capacity: Capacity, blank: T) -> Pool<T> {
   pool
 }
 
-pub fn Pool.capacity(self) -> Size { @nodes.size }
-
 // Returns the id with this number, whether or not its record is in use.
 pub fn Pool.id_at(self, index: u32) -> Id<T>? {
   if index < @nodes.size { Id<T>(index) } else { none }

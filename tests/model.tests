@@ -14,12 +14,13 @@ data Setup {
   tolerances: [SmallTolerance; 5],
   pages: Int where 0 <= it <= 16,
   objects: Int where 0 <= it <= 60,
+  slice_size: Int where 1 <= it <= page_size,
 }
 
 type Request = Int where 0 <= it <= page_size + 1
 
 // A u8 picks one of the live objects, or a position in one.
-type Call = allocate(Request) | free(u8) | write(u8, u8, u8)
+type Call = allocate(Request) | free(u8) | write(u8, u8, u8) | step
 
 type Trial {
   setup: Setup,
@@ -32,7 +33,7 @@ type Trial {
 fn Trial.new(setup: Setup) -> Trial {
   classes =
     List.filled_by(5, at => SizeClass { size: class_sizes[at], tolerance: setup.tolerances[at] })
-  limits = Limits { pages: setup.pages, objects: setup.objects }
+  limits = Limits { pages: setup.pages, objects: setup.objects, slice_size: setup.slice_size }
   Trial { setup, heap: Heap.new(Layout.new(page_size, classes), limits) }
 }
 
@@ -41,6 +42,7 @@ fn Trial.make(edit self, call: Call) {
     :allocate(size) => @allocate(size)
     :free(pick) => if @picked(pick) is some(handle) { @free(handle) }
     :write(pick, from, to) => if @picked(pick) is some(handle) { @write(handle, from, to) }
+    :step => @step()
   }
 
   @check_rules()
@@ -105,6 +107,12 @@ fn Trial.write(edit self, handle: Handle, from: u8, to: u8) {
   content[start..start + bytes.size].copy_from(bytes)
 }
 
+fn Trial.step(edit self) {
+  before = @homes()
+  @heap.step()
+  expect @homes() == before
+}
+
 fn Trial.check_rules(self) {
   audit(@heap)
   for handle, content in @contents { expect @heap.bytes(handle) == content }
@@ -116,7 +124,8 @@ fn Trial.check_rules(self) {
     expect usage.objects == fills.sum()
     expect usage.partial_pages == fills.count(fill => fill < per_page(class))
     expect usage.partial_pages <= tolerance
-    expect usage.pages == fills.size
+    expect usage.pages == fills.size + usage.draining_pages
+    expect usage.draining_pages <= usage.pending_moves
     expect fills.size <= @heap.layout.max_pages(class, usage.objects)
     if tolerance == 1 { expect fills.size == fills.sum().ceil_div(per_page(class)) }
     pages += usage.pages
@@ -153,7 +162,9 @@ test "any calls keep the rules" (setup: Setup, calls: List<Call>) {
 test "the rules hold while a heap fills and empties in waves" {
   favorite = each(0..4)
   tolerances: [SmallTolerance; 5] = each([1, 1, 1, 1, 1], [2, 3, 2, 3, 2])
-  var trial = Trial.new(Setup { tolerances, pages: 14, objects: 60 }), rng = random.new(favorite)
+  slice_size = each(1, 3, 10, 48)
+  var trial = Trial.new(Setup { tolerances, pages: 14, objects: 60, slice_size })
+  var rng = random.new(favorite * 100 + slice_size)
   for turn in 0..600 {
     trial.make(random_call(edit rng, class_sizes[favorite], is_filling: turn % 200 < 110))
   }
@@ -165,6 +176,7 @@ test "the rules hold while a heap fills and empties in waves" {
 }
 
 fn random_call(edit rng: random.Rng, usual_size: Request, is_filling: Bool) -> Call {
+  if rng.chance(0.15) { return :step }
   pick = u8(rng.below(256))
   if rng.chance(0.2) { return :write(pick, u8(rng.below(256)), u8(rng.below(256))) }
   if rng.chance(if is_filling { 0.2 } else { 0.75 }) { return :free(pick) }
