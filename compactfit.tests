@@ -178,3 +178,11 @@ test "frees go on being accepted however many moves are pending" {
     if number % 4 > 0 { expect heap.bytes(handle) == pattern(number) }
   }
 }
+
+test "an allocation is told when finishing a move would give it a page" {
+  var (heap, _) = heap_in_mid_move()
+  expect heap.allocate(64) fails :pages_draining
+  while heap.pending_moves() > 0 { heap.step() }
+  expect heap.allocate(64) succeeds
+  expect heap.allocate(64) fails :out_of_pages
+}

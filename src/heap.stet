@@ -35,6 +35,7 @@ pub table AllocateError | reason: Str {
   too_large             | "the object is larger than the largest size class"
   too_many_objects      | "the heap has as many objects as its limits allow"
   out_of_pages          | "the object's class is full, and the heap has no free page"
+  pages_draining        | "the heap has no free page until more of its pending moves finish"
 }
 
 pub AllocateError is Shown {
@@ -98,6 +99,7 @@ pub type Heap {
   moves: Pool<Move>,
   turns: Pool<Turn>,
   queue: Chain<Turn> = Chain.new(),
+  draining_pages: u32 = 0,
   last_serial: u64 = no_serial,
 }
 
@@ -225,9 +227,13 @@ fn Heap.open_page(edit self, class_index: Size) -> Id<Page> fails AllocateError 
   edit class = @classes[class_index]
   page = if class.draining.first is some(draining) {
     @pages.unlink(edit class.draining, draining)
+    @draining_pages -= 1
     draining
   } else {
-    if @pages.vacancies == 0 { fail :out_of_pages }
+    if @pages.vacancies == 0 {
+      fail if @draining_pages > 0 { :pages_draining } else { :out_of_pages }
+    }
+
     class.page_count += 1
     @pages.acquire(Page { class: u32(class_index) })
   }
@@ -243,6 +249,7 @@ fn Heap.close_if_empty(edit self, page: Id<Page>) {
   edit class = @classes[@pages.at(page).class]
   @pages.unlink(edit class.partial, page)
   @pages.push_front(edit class.draining, page)
+  @draining_pages += 1
   @release_if_drained(page)
 }
 
@@ -251,6 +258,7 @@ fn Heap.release_if_drained(edit self, page: Id<Page>) {
 
   edit class = @classes[@pages.at(page).class]
   @pages.unlink(edit class.draining, page)
+  @draining_pages -= 1
   class.page_count -= 1
   @pages.release(page)
 }

@@ -27,6 +27,7 @@ type Trial {
   heap: Heap,
   contents: Map<Handle, List<u8>> = Map(),
   freed: Set<Handle> = Set(),
+  peak_counts: [Int; 5] = [0; 5],
   rng: random.Rng = random.new(1),
 }
 
@@ -71,13 +72,18 @@ fn Trial.allocate(edit self, size: Request) {
   bytes = @rng.bytes(size)
   @heap.write(handle, 0, bytes)
   @contents[handle] = bytes
+  for class in 0..5 {
+    @peak_counts[class] = max(@peak_counts[class], @fills(class).sum())
+  }
 }
 
 fn Trial.refusal(self, size: Request) -> AllocateError? {
   class = class_of(size) else return :too_large
   if @contents.size == @setup.objects { return :too_many_objects }
   has_room = @fills(class).sum() < @heap.usage(class).pages * per_page(class)
-  if has_room or @heap.free_pages() > 0 { none } else { :out_of_pages }
+  if has_room or @heap.free_pages() > 0 { return none }
+  settled_pages = Set.of(@homes().map((_, home) => home.page)).size
+  if settled_pages < @setup.pages { :pages_draining } else { :out_of_pages }
 }
 
 fn Trial.free(edit self, handle: Handle) {
@@ -128,6 +134,7 @@ fn Trial.check_rules(self) {
     expect usage.draining_pages <= usage.pending_moves
     expect fills.size <= @heap.layout.max_pages(class, usage.objects)
     if tolerance == 1 { expect fills.size == fills.sum().ceil_div(per_page(class)) }
+    expect usage.pages <= @peak_counts[class].ceil_div(per_page(class))
     pages += usage.pages
   }
 
