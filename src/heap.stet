@@ -1,10 +1,12 @@
 // The heap: its records, and the calls that users make.
 //
 // A handle names an object's record, which says where its bytes are. Each page chains its objects,
-// and each class chains its partly used pages, so no call has to search for anything.
+// and each class chains its partly used pages, so no call has to search for anything. The claims
+// on `cost.steps()` hold each call to that: they count iterations of loops, and 16-byte copies.
 
 part moves
 
+import cost
 import ./layout { Layout, Tolerance }
 import ./pool { Capacity, Chain, Id, Pool }
 import ./slots { FreeSlots }
@@ -132,6 +134,10 @@ pub fn Heap.new(take layout: Layout, limits: Limits) -> Heap {
 // Makes an object of exactly `size` bytes. They aren't cleared, since that would take longer for a
 // larger object, so until they're written they may hold what an earlier object left.
 pub fn Heap.allocate(edit self, size: Size) -> Handle fails AllocateError {
+  claim cost.steps() <= 0
+  claim never allocates
+  claim if fails { identical(self, old self) }
+
   class_index = @layout.class_of(size) else fail :too_large
   if @objects.vacancies == 0 { fail :too_many_objects }
   page = @classes[class_index].partial.first else { @open_page(class_index) }
@@ -158,6 +164,11 @@ pub fn Heap.allocate(edit self, size: Size) -> Handle fails AllocateError {
 // other object moves into the hole. If that one is larger than a slice, `step` has to finish the
 // move.
 pub fn Heap.free(edit self, handle: Handle) fails AccessError {
+  claim cost.steps() <= old @slice_size / 16 + 1
+  claim never allocates
+  claim fails == not (old self).has(handle)
+  claim if fails { identical(self, old self) }
+
   id = @find(handle) else fail :stale_handle
   hole = @remove_object(id)
 
@@ -177,6 +188,9 @@ pub fn Heap.has(self, handle: Handle) -> Bool { @find(handle) is not none }
 
 // Borrows all of an object's bytes, without copying them.
 pub fn Heap.bytes(self, handle: Handle) -> [u8] fails AccessError {
+  claim cost.steps() <= 0
+  claim never allocates
+
   object = @objects.at(@find(handle) else fail :stale_handle)
   start = @address(object.slot)
   @memory[start..start + object.size]
@@ -184,6 +198,10 @@ pub fn Heap.bytes(self, handle: Handle) -> [u8] fails AccessError {
 
 // Overwrites part of an object, starting `offset` bytes into it.
 pub fn Heap.write(edit self, handle: Handle, offset: Int, bytes: [u8]) fails AccessError {
+  claim cost.steps() <= 2 * (bytes.size / 16 + 1)
+  claim never allocates
+  claim if fails { identical(self, old self) }
+
   object = @objects.at(@find(handle) else fail :stale_handle)
   if not 0 <= offset <= object.size - bytes.size { fail :out_of_bounds }
   @store(object.slot, offset, bytes)

@@ -8,6 +8,11 @@ pub fn home_of(heap: Heap, handle: Handle) -> Home {
   Home { page: Int(slot.page), offset: slot.offset }
 }
 
+pub fn bytes_left_to_copy(heap: Heap, handle: Handle) -> Int {
+  object = heap.objects.at(heap.find(handle) else panic("the object is missing"))
+  if object.move is some(move) { object.size - heap.moves.at(move).copied } else { 0 }
+}
+
 fn Heap.home(self, id: Id<Object>) -> Slot {
   object = @objects.at(id)
   if object.move is some(move) { @moves.at(move).target } else { object.slot }

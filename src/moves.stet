@@ -19,6 +19,9 @@ type Turn { object: Id<Object> }
 
 // Copies one slice of the oldest pending move, if there is one.
 pub fn Heap.step(edit self) {
+  claim cost.steps() <= old @slice_size / 16 + 1
+  claim never allocates
+
   turn = @queue.first else return
   object = @objects.at(@turns.at(turn).object)
   move = object.move else panic("an object in the queue is moving")

@@ -3,7 +3,7 @@
 
 import compactfit { AllocateError, Handle, Heap, Layout, Limits, SizeClass }
 import random
-import ../src/heap { Home, audit, home_of }
+import ../src/heap { Home, audit, bytes_left_to_copy, home_of }
 
 const page_size = 48
 const class_sizes = [4, 11, 16, 24, 48]  // That's 12, 4, 3, 2 and 1 to a page.
@@ -95,6 +95,7 @@ fn Trial.free(edit self, handle: Handle) {
   partial = @fills(class).count(each => each < per_page(class))
   would_exceed = fill == per_page(class) and fill > 1 and partial + 1 > @setup.tolerances[class]
   moves_before = @heap.usage(class).moves_begun
+  left_before = @left_to_copy()
 
   @heap.free(handle)
   _ = @contents.swap_remove(handle)
@@ -103,6 +104,13 @@ fn Trial.free(edit self, handle: Handle) {
   expect @homes().count((other, home) => before.get(other) != home) == Int(would_exceed)
   expect @heap.usage(class).moves_begun == moves_before + Int(would_exceed)
   expect not @heap.has(handle)
+
+  // The object that moves gets one slice, and no other move gets any.
+  for other, content in @contents {
+    is_mover = before.get(other) != home_of(@heap, other)
+    left = if is_mover { max(content.size - @setup.slice_size, 0) } else { left_before.get(other) }
+    expect left == bytes_left_to_copy(@heap, other)
+  }
 }
 
 fn Trial.write(edit self, handle: Handle, from: u8, to: u8) {
@@ -115,7 +123,10 @@ fn Trial.write(edit self, handle: Handle, from: u8, to: u8) {
 
 fn Trial.step(edit self) {
   before = @homes()
+  left = @left_to_copy().values().sum()
   @heap.step()
+  copied = left - @left_to_copy().values().sum()
+  expect min(left, 1) <= copied <= @setup.slice_size
   expect @homes() == before
 }
 
@@ -143,6 +154,10 @@ fn Trial.check_rules(self) {
 
 fn Trial.homes(self) -> Map<Handle, Home> {
   Map.of(@contents.keys(), handle => (handle, home_of(@heap, handle)))
+}
+
+fn Trial.left_to_copy(self) -> Map<Handle, Int> {
+  Map.of(@contents.keys(), handle => (handle, bytes_left_to_copy(@heap, handle)))
 }
 
 // The number of objects in each page that's home to some of a class's objects.
