@@ -29,7 +29,7 @@ pub data Limits {
 
 // Refers to an object wherever it moves. Nothing ties it to one heap, so use it only with the heap
 // that it came from. No two objects get the same serial number, as 64 bits last for centuries.
-pub type Handle { index: u32, serial: u64 }
+pub type Handle { index: u32, serial: u64 } where serial != no_serial
 
 pub Handle is Equal
 
@@ -104,9 +104,19 @@ pub type Heap {
   draining_pages: u32 = 0,
   last_serial: u64 = no_serial,
 }
+  claim every pub method {
+    if (old self).is_within_tolerance() { @is_within_tolerance() }
+  }
+  claim every pub method {
+    every handle: Handle {
+      if (old self).has_expired(handle) { @has_expired(handle) }
+    }
+  }
 
 // Takes and touches all the memory that the heap will ever use, so call it at startup.
 pub fn Heap.new(take layout: Layout, limits: Limits) -> Heap {
+  claim result.is_within_tolerance()
+
   classes = List.filled_by(layout.classes.size, class => Class {
     slot_size: u32(layout.classes[class].size),
     slots_per_page: u32(layout.objects_per_page(class)),
@@ -137,11 +147,15 @@ pub fn Heap.allocate(edit self, size: Size) -> Handle fails AllocateError {
   claim cost.steps() <= 0
   claim never allocates
   claim if fails { identical(self, old self) }
+  claim if succeeds {
+    @has(result) and old @last_serial < result.serial <= @last_serial
+  }
 
   class_index = @layout.class_of(size) else fail :too_large
   if @objects.vacancies == 0 { fail :too_many_objects }
-  page = @classes[class_index].partial.first else { @open_page(class_index) }
+  if @classes[class_index].partial.size == 0 { @open_page(class_index) }
 
+  page = @classes[class_index].partial.first else panic("the class has a page with room")
   slot = match @pages.at(page).departures.first {
     some(move) => @undo_move(move)
     none => @take_slot(page)
@@ -168,6 +182,14 @@ pub fn Heap.free(edit self, handle: Handle) fails AccessError {
   claim never allocates
   claim fails == not (old self).has(handle)
   claim if fails { identical(self, old self) }
+  claim not @has(handle)
+  claim every other: Handle { other == handle or @has(other) == (old self).has(other) }
+
+  // At most one object moves, and none in a class that's below its tolerance.
+  claim Heap.fill_hole.calls.size <= 1
+  claim every index, was in old @classes {
+    @classes[index].moves_begun <= was.moves_begun + Int(was.partial.size >= was.tolerance)
+  }
 
   id = @find(handle) else fail :stale_handle
   hole = @remove_object(id)
@@ -241,7 +263,7 @@ fn Heap.remove_object(edit self, id: Id<Object>) -> Slot {
 }
 
 // Adds a page with no residents to a class's partly used ones.
-fn Heap.open_page(edit self, class_index: Size) -> Id<Page> fails AllocateError {
+fn Heap.open_page(edit self, class_index: Size) fails AllocateError {
   edit class = @classes[class_index]
   page = if class.draining.first is some(draining) {
     @pages.unlink(edit class.draining, draining)
@@ -257,7 +279,6 @@ fn Heap.open_page(edit self, class_index: Size) -> Id<Page> fails AllocateError 
   }
 
   @pages.push_front(edit class.partial, page)
-  page
 }
 
 // Gives up a partly used page, if it has lost its last resident.
@@ -300,3 +321,14 @@ fn Heap.store(edit self, slot: Slot, offset: Int, bytes: [u8]) {
 fn Heap.page_start(self, page: Id<Page>) -> Int { Int(page) * @layout.page_size }
 
 fn Heap.address(self, slot: Slot) -> Int { @page_start(slot.page) + slot.offset }
+
+pub spec fn Heap.is_within_tolerance(self) -> Bool {
+  @classes.size == @layout.classes.size and every index, class in @classes {
+    class.partial.size <= class.tolerance and class.tolerance == @layout.classes[index].tolerance
+  }
+}
+
+// Whether a handle is too old to be given out again, and refers to nothing.
+pub spec fn Heap.has_expired(self, handle: Handle) -> Bool {
+  handle.serial <= @last_serial and not @has(handle)
+}
