@@ -186,3 +186,19 @@ test "an allocation is told when finishing a move would give it a page" {
   expect heap.allocate(64) succeeds
   expect heap.allocate(64) fails :out_of_pages
 }
+
+test "a link that's stored in an object survives the move of what it points to" {
+  var heap = small_heap()
+  handles = populate(edit heap, 5)
+  heap.write(handles[1], 0, handles[4].to_bytes())
+  heap.free(handles[0])
+  expect Handle.from_bytes(heap.bytes(handles[1])[..12]) is some(link)
+    and heap.bytes(link) == pattern(4)
+  expect Handle.from_bytes([u8(0); 12]) is none
+}
+
+test "made-up handles reach nothing in a heap whose objects were all freed" (bytes: [u8; 12]) {
+  var heap = small_heap()
+  for handle in populate(edit heap, 5) { heap.free(handle) }
+  if Handle.from_bytes(bytes) is some(forged) { expect heap.free(forged) fails :stale_handle }
+}

@@ -33,6 +33,24 @@ pub type Handle { index: u32, serial: u64 } where serial != no_serial
 
 pub Handle is Equal
 
+// A handle's bytes can be written into an object, to link it to another.
+pub fn Handle.to_bytes(self) -> [u8; 12] {
+  claim Handle.from_bytes(result) == self
+
+  var bytes = [u8(0); 12]
+  bytes.store_le32(0, @index)
+  bytes.store_le64(4, @serial)
+  bytes
+}
+
+// Returns none for twelve zeros, which can stand for a missing link.
+pub fn Handle.from_bytes(bytes: [u8]) -> Handle? {
+  require bytes.size == 12
+
+  serial = bytes.load_le64(4)
+  if serial == no_serial { none } else { Handle { index: bytes.load_le32(0), serial } }
+}
+
 pub table AllocateError | reason: Str {
   too_large             | "the object is larger than the largest size class"
   too_many_objects      | "the heap has as many objects as its limits allow"
