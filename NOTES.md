@@ -12,3 +12,10 @@
 5. No call does more work because the heap is larger, fuller or older, and no free or step copies more than one slice.
 6. A freed object's handle never reaches anything again, and a call that's refused changes nothing.
 7. No page or handle is ever lost: what I free can be used again, by any class.
+
+## Other rules
+- Classes are listed from smallest to largest. Class and page sizes are from 4 bytes to just under 4 GiB, and no object spans pages.
+- An object has exactly the size that was asked for, which may be zero. A write past that is refused, even if its slot has room.
+- Slots are packed end to end, with no padding for alignment.
+- An allocation is refused as `:too_large` first, then as `:too_many_objects`, and last for lack of a page.
+- A pending move can end without a step: when its object is freed, or when an allocation takes the hole in its place. A later free can also send the object to another hole, which starts its move again at the back of the queue.
