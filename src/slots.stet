@@ -8,6 +8,8 @@ pub fn FreeSlots.new() -> FreeSlots { FreeSlots { first: 0, unused_from: 0 } }
 
 // Returns the offset of a free slot. The page has to have one.
 pub fn FreeSlots.pop(edit self, page: [u8], slot_size: u32) -> u32 {
+  require @first <= page.size - 4
+
   offset = @first
   if offset == @unused_from {
     @unused_from += slot_size
@@ -21,6 +23,8 @@ pub fn FreeSlots.pop(edit self, page: [u8], slot_size: u32) -> u32 {
 
 // This overwrites the start of the slot.
 pub fn FreeSlots.push(edit self, edit page: [u8], offset: u32) {
+  require offset <= page.size - 4
+
   page.store_le32(offset, @first)
   @first = offset
 }
