@@ -49,7 +49,7 @@ Beside its pages, a heap keeps 32 bytes for each object that its limits allow, a
 
 ## What's proved
 These hold for every call that returns.
-- The work of `allocate` and `bytes` has a constant ceiling. That of `free` and `step` depends only on the slice size, and that of `write` only on the length written. None of them allocates from the system.
+- A `free` or a `step` moves at most one slice of bytes, and a `write` stores your bytes at most twice. Those three, `allocate` and `bytes` always end, and never allocate from the system.
 - The count of partly used pages that a class keeps never exceeds its tolerance.
 - A free begins at most one move, and none in a class whose count is below its tolerance.
 - Pages that keep a tolerance, with none empty, number at most `max_pages`. With tolerance one, that's the fewest possible.
@@ -58,7 +58,7 @@ These hold for every call that returns.
 - A handle's bytes read back as the same handle.
 
 ## What's only tested
-That objects keep their bytes through moves and never overlap, that the heap's counts match its real pages, that a class at its tolerance only moves an object for a hole in a full page, the two bounds for pending moves, which allocations, reads and writes are refused, and that no page is lost. tests/ checks these against a plain model after every call, and test/soak.stet runs 300,000 objects in exactly their budget of pages. Indexes and sums that the compiler can't prove safe are checked at run time, so a bug there would panic.
+That objects keep their bytes through moves and never overlap, that the heap's counts match its real pages, that a class at its tolerance only moves an object for a hole in a full page, the two bounds for pending moves, which allocations, reads and writes are refused, and that no page is lost. tests/ checks these against a plain model after every call, and test/soak.stet runs 300,000 objects in exactly their budget of pages. That the calls have no loops is seen by reading the code, and isn't proved. Indexes and sums that the compiler can't prove safe are checked at run time, so a bug there would panic.
 
 ## Speed
 bench/main.stet frees objects at random and replaces them. These are its mean times on one x86-64 machine, with tolerance one and 256-byte slices. A large heap does the same work in each call, but waits for cache misses.

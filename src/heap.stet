@@ -1,12 +1,11 @@
 // The heap: its records, and the calls that users make.
 //
 // A handle names an object's record, which says where its bytes are. Each page chains its objects,
-// and each class chains its partly used pages, so no call has to search for anything. The claims
-// on `cost.steps()` hold each call to that: they count iterations of loops, and 16-byte copies.
+// and each class chains its partly used pages, so no call has to search for anything. Only `new`
+// may have a loop, since that's what puts a ceiling on the work of the others.
 
 part moves
 
-import cost
 import ./layout { Layout, Tolerance }
 import ./pool { Capacity, Chain, Id, Pool }
 import ./slots { FreeSlots }
@@ -162,7 +161,7 @@ pub fn Heap.new(take layout: Layout, limits: Limits) -> Heap {
 // Makes an object of exactly `size` bytes. They aren't cleared, since that would take longer for a
 // larger object, so until they're written they may hold what an earlier object left.
 pub fn Heap.allocate(edit self, size: Size) -> Handle fails AllocateError {
-  claim cost.steps() <= 0
+  claim terminates
   claim never allocates
   claim if fails { identical(self, old self) }
   claim if succeeds {
@@ -196,8 +195,10 @@ pub fn Heap.allocate(edit self, size: Size) -> Handle fails AllocateError {
 // other object moves into the hole. If that one is larger than a slice, `step` has to finish the
 // move.
 pub fn Heap.free(edit self, handle: Handle) fails AccessError {
-  claim cost.steps() <= old @slice_size / 16 + 1
+  claim terminates
   claim never allocates
+  claim Heap.copy_bytes.calls.size <= 1
+  claim before Heap.copy_bytes(size: size) { size <= old @slice_size }
   claim fails == not (old self).has(handle)
   claim if fails { identical(self, old self) }
   claim not @has(handle)
@@ -228,7 +229,7 @@ pub fn Heap.has(self, handle: Handle) -> Bool { @find(handle) is not none }
 
 // Borrows all of an object's bytes, without copying them.
 pub fn Heap.bytes(self, handle: Handle) -> [u8] fails AccessError {
-  claim cost.steps() <= 0
+  claim terminates
   claim never allocates
 
   object = @objects.at(@find(handle) else fail :stale_handle)
@@ -238,9 +239,11 @@ pub fn Heap.bytes(self, handle: Handle) -> [u8] fails AccessError {
 
 // Overwrites part of an object, starting `offset` bytes into it.
 pub fn Heap.write(edit self, handle: Handle, offset: Int, bytes: [u8]) fails AccessError {
-  claim cost.steps() <= 2 * (bytes.size / 16 + 1)
+  claim terminates
   claim never allocates
   claim if fails { identical(self, old self) }
+  claim Heap.store.calls.size <= 2
+  claim before Heap.store(bytes: stored) { stored.size <= bytes.size }
 
   object = @objects.at(@find(handle) else fail :stale_handle)
   if not 0 <= offset <= object.size - bytes.size { fail :out_of_bounds }

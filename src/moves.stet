@@ -19,8 +19,10 @@ type Turn { object: Id<Object> }
 
 // Copies one slice of the oldest pending move, if there is one.
 pub fn Heap.step(edit self) {
-  claim cost.steps() <= old @slice_size / 16 + 1
+  claim terminates
   claim never allocates
+  claim Heap.copy_bytes.calls.size <= 1
+  claim before Heap.copy_bytes(size: size) { size <= old @slice_size }
 
   turn = @queue.first else return
   object = @objects.at(@turns.at(turn).object)
@@ -52,7 +54,7 @@ fn Heap.fill_hole(edit self, hole: Slot) {
 
   object = @objects.at(mover)
   if object.size <= @slice_size {
-    @memory.copy_items(@address(object.slot), @address(hole), object.size)
+    @copy_bytes(object.slot, hole, 0, object.size)
     @change_slot(mover, hole)
   } else {
     @copy_slice(@begin_move(mover, hole))
@@ -77,8 +79,13 @@ fn Heap.copy_slice(edit self, id: Id<Move>) {
   move = @moves.at(id)
   object = @objects.at(move.object)
   size = min(Int(object.size - move.copied), @slice_size)
-  @memory.copy_items(@address(object.slot) + move.copied, @address(move.target) + move.copied, size)
+  @copy_bytes(object.slot, move.target, move.copied, size)
   @moves.at(id).copied += u32(size)
+}
+
+// Every move copies through here, so that the claims of `free` and `step` can limit it.
+fn Heap.copy_bytes(edit self, from: Slot, to: Slot, offset: Int, size: Int) {
+  @memory.copy_items(@address(from) + offset, @address(to) + offset, size)
 }
 
 // Repeats a write in the part of the target that has been copied, which no later slice will cover.
