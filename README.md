@@ -45,7 +45,7 @@ Take a class with n objects, p slots to a page and tolerance k, and let j be the
 - **An object that's larger than `slice_size` moves in slices.** The free copies the first, and you call `step()` for each of the rest. Until then the move can hold one extra page, which is *draining* and isn't counted as partly used. If another class needs that page, its allocation fails with `:pages_draining`, and succeeds after enough steps.
 - **Even if you never call `step()`,** a class uses at most ⌈m / p⌉ pages, where m is the most objects that it has had at once.
 
-Beside its pages, a heap keeps 32 bytes for each object that its limits allow, and 44 for each page. If a class is larger than a slice, add up to 40 for each object. The layout has a table of 4 bytes for each size up to the largest class, in steps of the largest power of two that divides every class's size.
+Beside its pages, a heap keeps about 35 bytes for each object that its limits allow, and 56 for each page. If a class is larger than a slice, add up to 48 for each object. The layout has a table of 4 bytes for each size up to the largest class, in steps of the largest power of two that divides every class's size.
 
 ## What's proved
 These hold for every call that returns.

@@ -1,8 +1,7 @@
 // A fixed number of records, which can be linked into chains. Every call but `new` takes constant
 // time.
 
-// Leaving out the last u32 lets an optional id fit in four bytes.
-pub type Id<T> = distinct u32 where it < 0xffff_ffff
+pub type Id<T> = distinct u32
 pub type Capacity = Int where 0 <= it < 1 << 32
 
 type Node<T: Plain> { value: T, previous: Id<T>?, next: Id<T>? }
