@@ -1,3 +1,5 @@
+import ./src/heap { bytes_left_to_copy }
+
 // A page holds four objects of class 0, two of class 1 or one of class 2.
 fn small_heap(
   pages: Capacity = 8,
@@ -201,4 +203,17 @@ test "made-up handles reach nothing in a heap whose objects were all freed" (byt
   var heap = small_heap()
   for handle in populate(edit heap, 5) { heap.free(handle) }
   if Handle.from_bytes(bytes) is some(forged) { expect heap.free(forged) fails :stale_handle }
+}
+
+test "every object can be moving at once, and the oldest moves finish first" {
+  var heap = small_heap(pages: 7, slice_size: 8)
+  handles = populate(edit heap, 28)
+  for page in 0..4 {
+    heap.free(handles[page * 4])
+    for hole in 0..3 { heap.free(handles[16 + page * 3 + hole]) }
+  }
+
+  expect heap.usage(0) is Usage { objects: 12, pending_moves: 12, .. }
+  for _ in 0..3 { heap.step() }
+  for number in 1..4 { expect bytes_left_to_copy(heap, handles[number]) == 0 }
 }
