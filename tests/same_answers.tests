@@ -1,0 +1,168 @@
+// Makes each call on both a heap and the plain one, and expects the same answers. That covers which
+// object moves, since it decides what later calls do.
+
+import compactfit { AccessError, AllocateError, Handle, Heap, Layout, Limits, SizeClass }
+import random
+import ./plain { PlainHeap }
+
+// One object's names in the two heaps.
+type Names { handle: Handle, number: Int }
+
+type Twins {
+  heap: Heap,
+  plain: PlainHeap,
+  live: List<Names> = [],
+  freed: List<Names> = [],
+  rng: random.Rng,
+}
+
+fn Twins.new(layout: Layout, limits: Limits, seed: Int) -> Twins {
+  Twins {
+    heap: Heap.new(layout, limits),
+    plain: PlainHeap.new(layout, limits),
+    rng: random.new(seed),
+  }
+}
+
+// Every class is as likely, and a size is often at the edge of its class.
+fn Twins.any_size(edit self) -> Size {
+  classes = @heap.layout.classes
+  class = @rng.below(classes.size)
+  smallest = if class == 0 { 0 } else { classes[class - 1].size + 1 }
+  if @rng.chance(0.3) { return classes[class].size + 1 - @rng.below(4) }
+  smallest + @rng.below(classes[class].size + 1 - smallest)
+}
+
+fn Twins.allocate(edit self, size: Size) {
+  bytes = @rng.bytes(min(size, 251)).repeat(size / 251 + 1)[..size].list()
+  number = @plain.allocate(bytes) catch expected {
+    _ = @heap.allocate(size) catch error {
+      expect error == expected
+      return
+    }
+
+    panic("only the plain heap refused an allocation")
+  }
+
+  handle = @heap.allocate(size)
+  @heap.write(handle, 0, bytes)
+  @live.push(Names { handle, number })
+}
+
+fn Twins.free_any(edit self) {
+  if @live.is_empty() { return }
+  names = @live.swap_remove(@rng.below(@live.size))
+  @expect_same_bytes(names)
+  @heap.free(names.handle)
+  @plain.free(names.number)
+  @freed.push(names)
+}
+
+// Some of these writes start or end one byte outside their object.
+fn Twins.write_any(edit self) {
+  names = @rng.choice(@live) else return
+  size = @plain.bytes(names.number).size
+  offset = @rng.below(size + 2) - 1
+  bytes = @rng.bytes(@rng.below(min(size - offset + 2, 600)))
+  expect refusal(() => @heap.write(names.handle, offset, bytes))
+    == refusal(() => @plain.write(names.number, offset, bytes))
+  @expect_same_bytes(names)
+}
+
+fn Twins.use_freed(edit self) {
+  names = @rng.choice(@freed) else return
+  expect not @heap.has(names.handle)
+  expect @heap.bytes(names.handle) fails :stale_handle
+  expect @heap.write(names.handle, 0, "") fails :stale_handle
+  expect @heap.free(names.handle) fails :stale_handle
+}
+
+fn refusal(call: fn() fails AccessError) -> AccessError? {
+  call() catch error { return error }
+  none
+}
+
+// Fills and empties the heaps twice.
+fn Twins.swing(edit self, calls: Int, step_chance: F64) {
+  for turn in 0..calls {
+    is_filling = turn % (calls / 2) < calls / 4
+    if @rng.chance(step_chance) {
+      @heap.step()
+      @plain.step()
+    } else if @rng.chance(0.2) {
+      @write_any()
+      @use_freed()
+    } else if @rng.chance(if is_filling { 0.85 } else { 0.25 }) {
+      @allocate(@any_size())
+    } else {
+      @free_any()
+    }
+
+    @expect_same_counts()
+  }
+
+  for names in @live { @expect_same_bytes(names) }
+}
+
+fn Twins.expect_same_bytes(self, names: Names) {
+  expect @heap.bytes(names.handle) == @plain.bytes(names.number)
+}
+
+fn Twins.expect_same_counts(self) {
+  for class in 0..@heap.layout.classes.size { expect @heap.usage(class) == @plain.usage(class) }
+  expect @heap.pending_moves() == @plain.pending_moves()
+  expect @heap.free_pages() == @plain.free_pages()
+}
+
+type Extra = Int where 0 <= it <= 20
+type SmallTolerance = Int where 1 <= it <= 4
+
+test "any small heap gives the plain one's answers" (
+  classes: [(Extra, SmallTolerance); 3],
+  spare_bytes: Extra,
+  pages: Extra,
+  slice_size: Extra,
+  objects: u8,
+  seed: u32,
+) {
+  var size = 3
+  size_classes = classes.map(((extra, tolerance)) => {
+    size += extra + 1
+    SizeClass { size, tolerance }
+  })
+
+  layout = Layout.new(size + spare_bytes, size_classes)
+  var twins = Twins.new(layout, Limits { pages, objects, slice_size: slice_size + 1 }, seed)
+  twins.swing(400, step_chance: F64(seed % 3) / 4.0)
+}
+
+test "a controller's heap gives the plain one's answers" {
+  sizes = [32, 128, 512, 2048, 8192]
+  layout = Layout.new(16_384, sizes.map(size => SizeClass {
+    size,
+    tolerance: if size <= 128 { 4 } else { 1 },
+  }))
+
+  peaks: [Size; 5] = [3000, 1200, 240, 60, 12]
+  var twins = Twins.new(
+    layout,
+    Limits { pages: layout.page_budget(peaks), objects: peaks.sum(), slice_size: 256 },
+    1,
+  )
+  for class, peak in peaks {
+    for at in 0..peak { twins.allocate(sizes[class] - at % 30) }
+  }
+
+  // Enough frees in a row that the classes with a tolerance of four have to move objects too.
+  for _ in 0..600 { twins.free_any() }
+  twins.swing(1000, step_chance: each(0.0, 0.3))
+  for class in 0..5 { expect twins.heap.usage(class).moves_begun > 0 }
+}
+
+test "objects of around 64 KiB and over give the plain heap's answers" {
+  layout = Layout.new(210_001, [8, 65_533, 65_536, 100_000].map(size => SizeClass { size }))
+  var twins =
+    Twins.new(layout, Limits { pages: 20, objects: 100, slice_size: each(30_000, 1 << 40) }, 1)
+  twins.swing(400, step_chance: 0.1)
+  for class in 1..4 { expect twins.heap.usage(class).moves_begun > 0 }
+}
