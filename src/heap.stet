@@ -7,7 +7,7 @@
 part moves
 
 import ./layout { Layout, Tolerance }
-import ./pool { Capacity, Chain, Id, Pool }
+import ./pool { Capacity, Chain, Id, Links, Pool }
 import ./slots { FreeSlots }
 
 // Memory that's filled with zeros is only mapped when it's first used, which would stall that call.
@@ -116,8 +116,9 @@ pub type Heap {
   pages: Pool<Page>,
   objects: Pool<Object>,
   moves: Pool<Move>,
-  turns: Pool<Turn>,
-  queue: Chain<Turn> = Chain.new(),
+  // The pending moves, oldest first. Their pool's own links are for their pages' departures.
+  queue: Chain<Move> = Chain.new(),
+  queue_links: Links<Move>,
   draining_pages: u32 = 0,
   last_serial: u64 = no_serial,
 }
@@ -132,7 +133,7 @@ pub type Heap {
 
 // Takes and touches all the memory that the heap will ever use, so call it at startup.
 pub fn Heap.new(take layout: Layout, limits: Limits) -> Heap {
-  claim result.is_within_tolerance()
+  tested claim result.is_within_tolerance()
 
   classes = List.filled_by(layout.classes.size, class => Class {
     slot_size: u32(layout.classes[class].size),
@@ -153,8 +154,8 @@ pub fn Heap.new(take layout: Layout, limits: Limits) -> Heap {
     classes,
     pages: Pool.new(limits.pages, Page { class: 0 }),
     objects: Pool.new(limits.objects, Object { serial: no_serial, size: 0, slot }),
-    moves: Pool.new(max_moves, Move { object, target: slot, copied: 0, turn: Id<Turn>(0) }),
-    turns: Pool.new(max_moves, Turn { object }),
+    moves: Pool.new(max_moves, Move { object, target: slot, copied: 0 }),
+    queue_links: Links.new(max_moves),
   }
 }
 
@@ -163,8 +164,8 @@ pub fn Heap.new(take layout: Layout, limits: Limits) -> Heap {
 pub fn Heap.allocate(edit self, size: Size) -> Handle fails AllocateError {
   claim terminates
   claim never allocates
-  claim if fails { identical(self, old self) }
-  claim if succeeds {
+  tested claim if fails { identical(self, old self) }
+  tested claim if succeeds {
     @has(result) and old @last_serial < result.serial <= @last_serial
   }
 
@@ -172,20 +173,20 @@ pub fn Heap.allocate(edit self, size: Size) -> Handle fails AllocateError {
   if @objects.vacancies == 0 { fail :too_many_objects }
   if @classes[class_index].partial.size == 0 { @open_page(class_index) }
 
-  page = @classes[class_index].partial.first else panic("the class has a page with room")
-  slot = match @pages.at(page).departures.first {
+  page = @classes[class_index].partial.first() else panic("the class has a page with room")
+  slot = match @pages.at(page).departures.first() {
     some(move) => @undo_move(move)
     none => @take_slot(page)
   }
 
   @last_serial += 1
   id = @objects.acquire(Object { serial: @last_serial, size: u32(size), slot })
-  @objects.push_front(edit @pages.at(slot.page).residents, id)
+  @objects.links.push_front(edit @pages.at(slot.page).residents, id)
 
   edit class = @classes[class_index]
   class.object_count += 1
   if @pages.at(page).residents.size == class.slots_per_page {
-    @pages.unlink(edit class.partial, page)
+    @pages.links.unlink(edit class.partial, page)
   }
 
   Handle { index: u32(id), serial: @last_serial }
@@ -199,14 +200,14 @@ pub fn Heap.free(edit self, handle: Handle) fails AccessError {
   claim never allocates
   claim Heap.copy_bytes.calls.size <= 1
   claim before Heap.copy_bytes(size: size) { size <= old @slice_size }
-  claim fails == not (old self).has(handle)
-  claim if fails { identical(self, old self) }
-  claim not @has(handle)
-  claim every other: Handle { other == handle or @has(other) == (old self).has(other) }
+  tested claim fails == not (old self).has(handle)
+  tested claim if fails { identical(self, old self) }
+  tested claim not @has(handle)
+  tested claim every other: Handle { other == handle or @has(other) == (old self).has(other) }
 
   // At most one object moves, and none in a class that's below its tolerance.
   claim Heap.fill_hole.calls.size <= 1
-  claim every index, was in old @classes {
+  tested claim every index, was in old @classes {
     @classes[index].moves_begun <= was.moves_begun + Int(was.partial.size >= was.tolerance)
   }
 
@@ -219,7 +220,7 @@ pub fn Heap.free(edit self, handle: Handle) fails AccessError {
   if was_full and class.partial.size >= class.tolerance {
     @fill_hole(hole)
   } else {
-    if was_full { @pages.push_front(edit class.partial, hole.page) }
+    if was_full { @pages.links.push_front(edit class.partial, hole.page) }
     @release_slot(hole)
     @close_if_empty(hole.page)
   }
@@ -241,7 +242,7 @@ pub fn Heap.bytes(self, handle: Handle) -> [u8] fails AccessError {
 pub fn Heap.write(edit self, handle: Handle, offset: Int, bytes: [u8]) fails AccessError {
   claim terminates
   claim never allocates
-  claim if fails { identical(self, old self) }
+  tested claim if fails { identical(self, old self) }
   claim Heap.store.calls.size <= 2
   claim before Heap.store(bytes: stored) { stored.size <= bytes.size }
 
@@ -278,7 +279,7 @@ fn Heap.remove_object(edit self, id: Id<Object>) -> Slot {
   if @objects.at(id).move is some(move) { @finish_move(move) }
   hole = @objects.at(id).slot
   @objects.at(id).serial = no_serial
-  @objects.unlink(edit @pages.at(hole.page).residents, id)
+  @objects.links.unlink(edit @pages.at(hole.page).residents, id)
   @objects.release(id)
   hole
 }
@@ -286,8 +287,8 @@ fn Heap.remove_object(edit self, id: Id<Object>) -> Slot {
 // Adds a page with no residents to a class's partly used ones.
 fn Heap.open_page(edit self, class_index: Size) fails AllocateError {
   edit class = @classes[class_index]
-  page = if class.draining.first is some(draining) {
-    @pages.unlink(edit class.draining, draining)
+  page = if class.draining.first() is some(draining) {
+    @pages.links.unlink(edit class.draining, draining)
     @draining_pages -= 1
     draining
   } else {
@@ -299,7 +300,7 @@ fn Heap.open_page(edit self, class_index: Size) fails AllocateError {
     @pages.acquire(Page { class: u32(class_index) })
   }
 
-  @pages.push_front(edit class.partial, page)
+  @pages.links.push_front(edit class.partial, page)
 }
 
 // Gives up a partly used page, if it has lost its last resident.
@@ -307,8 +308,8 @@ fn Heap.close_if_empty(edit self, page: Id<Page>) {
   if @pages.at(page).residents.size > 0 { return }
 
   edit class = @classes[@pages.at(page).class]
-  @pages.unlink(edit class.partial, page)
-  @pages.push_front(edit class.draining, page)
+  @pages.links.unlink(edit class.partial, page)
+  @pages.links.push_front(edit class.draining, page)
   @draining_pages += 1
   @release_if_drained(page)
 }
@@ -317,7 +318,7 @@ fn Heap.release_if_drained(edit self, page: Id<Page>) {
   if @pages.at(page).residents.size > 0 or @pages.at(page).departures.size > 0 { return }
 
   edit class = @classes[@pages.at(page).class]
-  @pages.unlink(edit class.draining, page)
+  @pages.links.unlink(edit class.draining, page)
   @draining_pages -= 1
   class.page_count -= 1
   @pages.release(page)
@@ -339,7 +340,7 @@ fn Heap.store(edit self, slot: Slot, offset: Int, bytes: [u8]) {
   @memory[start..start + bytes.size].copy_from(bytes)
 }
 
-fn Heap.page_start(self, page: Id<Page>) -> Int { Int(page) * @layout.page_size }
+fn Heap.page_start(self, page: Id<Page>) -> Int { (Int(page) - 1) * @layout.page_size }
 
 fn Heap.address(self, slot: Slot) -> Int { @page_start(slot.page) + slot.offset }
 

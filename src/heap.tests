@@ -25,8 +25,8 @@ pub fn audit(heap: Heap) {
   expect pages.sum(id => Int(heap.pages.at(id).residents.size)) == pool.in_use(heap.objects).size
 
   moves = pool.in_use(heap.moves)
-  queued = pool.members(heap.turns, heap.queue).map(turn => heap.turns.at(turn).object)
-  expect queued.size == moves.size and pool.in_use(heap.turns).size == moves.size
+  queued = pool.members(heap.queue_links, heap.queue).map(move => heap.moves.at(move).object)
+  expect queued.size == moves.size
   expect Set.of(queued.filter_map(object => heap.objects.at(object).move)) == Set.of(moves)
 
   for index, class in heap.classes {
@@ -35,8 +35,8 @@ pub fn audit(heap: Heap) {
     draining = owned.filter(id => heap.pages.at(id).residents.size == 0)
     expect class.page_count == owned.size
     expect class.pending_moves == owned.sum(id => Int(heap.pages.at(id).departures.size))
-    expect Set.of(pool.members(heap.pages, class.draining)) == Set.of(draining)
-    expect Set.of(pool.members(heap.pages, class.partial)) == Set.of(partial)
+    expect Set.of(pool.members(heap.pages.links, class.draining)) == Set.of(draining)
+    expect Set.of(pool.members(heap.pages.links, class.partial)) == Set.of(partial)
   }
 }
 
@@ -44,8 +44,8 @@ pub fn audit(heap: Heap) {
 fn audit_page(heap: Heap, id: Id<Page>) {
   page = heap.pages.at(id)
   class = heap.classes[page.class]
-  homes = pool.members(heap.objects, page.residents).map(object => heap.home(object))
-  leavers = pool.members(heap.moves, page.departures).map(move => heap.moves.at(move).object)
+  homes = pool.members(heap.objects.links, page.residents).map(object => heap.home(object))
+  leavers = pool.members(heap.moves.links, page.departures).map(move => heap.moves.at(move).object)
   taken = homes + leavers.map(object => heap.objects.at(object).slot)
   expect not taken.is_empty() and taken.all(slot => slot.page == id)
 

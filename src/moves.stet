@@ -11,11 +11,7 @@
 part of heap
 
 // The first `copied` bytes of the target are the same as the object's.
-type Move { object: Id<Object>, target: Slot, copied: u32, turn: Id<Turn> }
-
-// A moving object's place in the queue. It's a record apart from the Move, since that one is
-// already in a chain: its source page's departures.
-type Turn { object: Id<Object> }
+type Move { object: Id<Object>, target: Slot, copied: u32 }
 
 // Copies one slice of the oldest pending move, if there is one.
 pub fn Heap.step(edit self) {
@@ -24,9 +20,8 @@ pub fn Heap.step(edit self) {
   claim Heap.copy_bytes.calls.size <= 1
   claim before Heap.copy_bytes(size: size) { size <= old @slice_size }
 
-  turn = @queue.first else return
-  object = @objects.at(@turns.at(turn).object)
-  move = object.move else panic("an object in the queue is moving")
+  move = @queue.first() else return
+  object = @objects.at(@moves.at(move).object)
   @copy_slice(move)
   if @moves.at(move).copied == object.size { @finish_move(move) }
 }
@@ -43,10 +38,10 @@ fn max_pending_moves(classes: [Class], limits: Limits) -> Capacity {
 // Moves one object from the class's designated page, so that the hole's page stays full.
 fn Heap.fill_hole(edit self, hole: Slot) {
   edit class = @classes[@pages.at(hole.page).class]
-  designated = class.partial.last else panic("a class at its tolerance has a partly used page")
+  designated = class.partial.last() else panic("a class at its tolerance has a partly used page")
   class.moves_begun += 1
 
-  mover = @pages.at(designated).residents.first else panic("a partly used page has a resident")
+  mover = @pages.at(designated).residents.first() else panic("a partly used page has a resident")
   @change_residence(mover, designated, hole.page)
 
   // If it's still on its way to the designated page, it starts again and goes straight to the hole.
@@ -64,13 +59,12 @@ fn Heap.fill_hole(edit self, hole: Slot) {
 }
 
 fn Heap.begin_move(edit self, object: Id<Object>, target: Slot) -> Id<Move> {
-  turn = @turns.acquire(Turn { object })
-  @turns.push_back(edit @queue, turn)
-  id = @moves.acquire(Move { object, target, copied: 0, turn })
+  id = @moves.acquire(Move { object, target, copied: 0 })
+  @queue_links.push_back(edit @queue, id)
   @objects.at(object).move = id
 
   edit source = @pages.at(@objects.at(object).slot.page)
-  @moves.push_front(edit source.departures, id)
+  @moves.links.push_front(edit source.departures, id)
   @classes[source.class].pending_moves += 1
   id
 }
@@ -115,19 +109,18 @@ fn Heap.undo_move(edit self, id: Id<Move>) -> Slot {
 fn Heap.end_move(edit self, id: Id<Move>) -> Move {
   move = @moves.at(id)
   edit source = @pages.at(@objects.at(move.object).slot.page)
-  @moves.unlink(edit source.departures, id)
+  @moves.links.unlink(edit source.departures, id)
   @classes[source.class].pending_moves -= 1
 
   @objects.at(move.object).move = none
-  @turns.unlink(edit @queue, move.turn)
-  @turns.release(move.turn)
+  @queue_links.unlink(edit @queue, id)
   @moves.release(id)
   move
 }
 
 fn Heap.change_residence(edit self, object: Id<Object>, from: Id<Page>, to: Id<Page>) {
-  @objects.unlink(edit @pages.at(from).residents, object)
-  @objects.push_back(edit @pages.at(to).residents, object)
+  @objects.links.unlink(edit @pages.at(from).residents, object)
+  @objects.links.push_back(edit @pages.at(to).residents, object)
 }
 
 fn Heap.change_slot(edit self, object: Id<Object>, to: Slot) {

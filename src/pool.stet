@@ -1,71 +1,103 @@
 // A fixed number of records, which can be linked into chains. Every call but `new` takes constant
 // time.
+//
+// Ids start at one, and zero stands for the end of a chain. It has a record and a link that nothing
+// relies on, so a link can be written without asking whether there's a neighbor.
 
 pub type Id<T> = distinct u32
 pub type Capacity = Int where 0 <= it < 1 << 32
 
-type Node<T: Plain> { value: T, previous: Id<T>?, next: Id<T>? }
+type Link<T> { previous: Id<T>, next: Id<T> }
 
-// The vacant nodes form a stack, by their `next` links.
-pub type Pool<T: Plain> { nodes: List<Node<T>>, first_vacant: Id<T>?, pub readonly vacancies: Size }
+// One link for each of a pool's ids. A pool has its own, and a second lets a record be in two
+// chains at once.
+pub type Links<T> { by_id: List<Link<T>> }
 
-// A doubly linked list of a pool's records. A record can be in one chain at a time.
-pub type Chain<T> { pub readonly first: Id<T>?, pub readonly last: Id<T>?, pub readonly size: u32 }
+// The links are kept apart from the values, so that more of the values fit in the processor's
+// cache. The vacant records form a stack, by their `next` links.
+pub type Pool<T: Plain> {
+  values: List<T>,
+  pub links: Links<T>,
+  first_vacant: Id<T>,
+  pub readonly vacancies: Size,
+}
 
-pub fn Chain.new() -> Chain<T> { Chain { first: none, last: none, size: 0 } }
+// A doubly linked list of a pool's records.
+pub type Chain<T> { front: Id<T>, back: Id<T>, pub readonly size: u32 }
+
+pub fn Chain.new() -> Chain<T> { Chain { front: Id<T>(0), back: Id<T>(0), size: 0 } }
+
+pub fn Chain.first(self) -> Id<T>? {
+  if u32(@front) == 0 { none } else { @front }
+}
+
+pub fn Chain.last(self) -> Id<T>? {
+  if u32(@back) == 0 { none } else { @back }
+}
 
 // A record holds `blank` until it's first used.
 pub fn Pool.new(capacity: Capacity, blank: T) -> Pool<T> {
-  nodes = List.filled(capacity, Node<T> { value: blank, previous: none, next: none })
-  var pool = Pool { nodes, first_vacant: none, vacancies: 0 }
-  for index in reverse 0..capacity { pool.release(Id<T>(u32(index))) }
+  values = touched_list(capacity + 1, blank)
+  var pool = Pool { values, links: Links<T>.new(capacity), first_vacant: Id<T>(0), vacancies: 0 }
+  for number in reverse 1..capacity + 1 { pool.release(Id<T>(u32(number))) }
   pool
 }
 
-// Returns the id with this number, whether or not its record is in use.
+// Returns the id with this number, whether or not its record is in use. Zero's is always blank.
 pub fn Pool.id_at(self, index: u32) -> Id<T>? {
-  if index < @nodes.size { Id<T>(index) } else { none }
+  if index < @values.size { Id<T>(index) } else { none }
 }
 
-pub fn Pool.at(self, id: Id<T>) -> edit T { @nodes[u32(id)].value }
+pub fn Pool.at(self, id: Id<T>) -> edit T { @values[u32(id)] }
 
 // Stores a value in a vacant record, which is in no chain.
-pub fn Pool.acquire(edit self, value: T) -> Id<T> {
-  id = @first_vacant else panic("a caller makes sure that the pool has a vacancy")
-  edit node = @nodes[u32(id)]
-  @first_vacant = node.next
+pub inline fn Pool.acquire(edit self, value: T) -> Id<T> {
+  if @vacancies == 0 { panic("a caller makes sure that the pool has a vacancy") }
+  id = @first_vacant
+  @first_vacant = @links.of(id).next
   @vacancies -= 1
-  node.value = value
+  @at(id) = value
   id
 }
 
 // The record mustn't be in a chain. It keeps its value until it's acquired again.
-pub fn Pool.release(edit self, id: Id<T>) {
-  @nodes[u32(id)].next = @first_vacant
+pub inline fn Pool.release(edit self, id: Id<T>) {
+  @links.of(id).next = @first_vacant
   @first_vacant = id
   @vacancies += 1
 }
 
-pub fn Pool.push_front(edit self, edit chain: Chain<T>, id: Id<T>) {
-  @join(edit chain, id, chain.first)
-  @join(edit chain, none, id)
+pub fn Links.new(capacity: Capacity) -> Links<T> {
+  Links { by_id: touched_list(capacity + 1, Link<T> { previous: Id<T>(0), next: Id<T>(0) }) }
+}
+
+pub inline fn Links.push_front(edit self, edit chain: Chain<T>, id: Id<T>) {
+  @of(id) = Link { previous: Id<T>(0), next: chain.front }
+  @of(chain.front).previous = id
+  chain.back = if chain.size == 0 { id } else { chain.back }
+  chain.front = id
   chain.size += 1
 }
 
-pub fn Pool.push_back(edit self, edit chain: Chain<T>, id: Id<T>) {
-  @join(edit chain, chain.last, id)
-  @join(edit chain, id, none)
+pub inline fn Links.push_back(edit self, edit chain: Chain<T>, id: Id<T>) {
+  @of(id) = Link { previous: chain.back, next: Id<T>(0) }
+  @of(chain.back).next = id
+  chain.front = if chain.size == 0 { id } else { chain.front }
+  chain.back = id
   chain.size += 1
 }
 
 // The record has to be in this chain.
-pub fn Pool.unlink(edit self, edit chain: Chain<T>, id: Id<T>) {
-  @join(edit chain, @nodes[u32(id)].previous, @nodes[u32(id)].next)
+pub inline fn Links.unlink(edit self, edit chain: Chain<T>, id: Id<T>) {
+  Link { previous, next } = @of(id)
+  @of(previous).next = next
+  @of(next).previous = previous
+  chain.front = if u32(previous) == 0 { next } else { chain.front }
+  chain.back = if u32(next) == 0 { previous } else { chain.back }
   chain.size -= 1
 }
 
-// Makes two records neighbors, where none stands for that end of the chain.
-inline fn Pool.join(edit self, edit chain: Chain<T>, left: Id<T>?, right: Id<T>?) {
-  if left is some(id) { @nodes[u32(id)].next = right } else { chain.first = right }
-  if right is some(id) { @nodes[u32(id)].previous = left } else { chain.last = left }
-}
+fn Links.of(self, id: Id<T>) -> edit Link<T> { @by_id[u32(id)] }
+
+// `List.filled` may leave zeros unmapped until they're first used, which would stall that call.
+pub fn touched_list<T: Plain>(size: Size, value: T) -> List<T> { List.filled_by(size, _ => value) }

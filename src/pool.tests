@@ -9,31 +9,31 @@ test "two chains in one pool behave like two lists" (steps: List<(Bool, Step)>) 
     match step {
       :push_front(value) => if pool.vacancies > 0 {
         id = pool.acquire(value)
-        pool.push_front(edit chain, id)
+        pool.links.push_front(edit chain, id)
         model.insert(0, value)
       }
       :push_back(value) => if pool.vacancies > 0 {
         id = pool.acquire(value)
-        pool.push_back(edit chain, id)
+        pool.links.push_back(edit chain, id)
         model.push(value)
       }
       :remove(pick) => if not model.is_empty() {
         at = Int(pick) % model.size
-        id = members(pool, chain)[at]
-        pool.unlink(edit chain, id)
+        id = members(pool.links, chain)[at]
+        pool.links.unlink(edit chain, id)
         pool.release(id)
         model.remove(at)
       }
     }
 
-    expect chains.map(each => members(pool, each).map(id => pool.at(id))) == models
+    expect chains.map(each => members(pool.links, each).map(id => pool.at(id))) == models
     expect in_use(pool).size == models[0].size + models[1].size
   }
 }
 
 test "a pool has an id for each of its records, and no others" {
   pool = Pool<u8>.new(2, 7)
-  expect pool.id_at(1) is some(id) and pool.at(id) == 7
-  expect pool.id_at(each(2, 0xffff_ffff)) is none
+  expect pool.id_at(each(1, 2)) is some(id) and pool.at(id) == 7
+  expect pool.id_at(each(3, 0xffff_ffff)) is none
   expect Pool<u8>.new(0, 7).vacancies == 0
 }
