@@ -6,8 +6,10 @@
 
 part moves
 
+import hint
 import ./layout { Layout, Tolerance }
-import ./pool { Capacity, Chain, Id, Links, Pool }
+import ./place { Address, Place, is_large }
+import ./pool { Capacity, Chain, Id, Links, Pool, touched_list }
 import ./slots { FreeSlots }
 
 // Memory that's filled with zeros is only mapped when it's first used, which would stall that call.
@@ -82,8 +84,11 @@ pub data Usage {
   moves_begun: Int,
 }
 
-type Slot { page: Id<Page>, offset: u32 }
-type Object { serial: u64, size: u32, slot: Slot, move: Id<Move>? = none }
+type Slot { page: Id<Page>, address: Address }
+type Extent { address: Address, size: u32 }
+
+// Every read and write waits for one of these, so it's kept small.
+type Object { serial: u64, place: Place }
 
 type Page {
   class: u32,
@@ -115,6 +120,9 @@ pub type Heap {
   classes: List<Class>,
   pages: Pool<Page>,
   objects: Pool<Object>,
+  // The sizes that don't fit in a Place, by their objects' ids. It's empty if no class is that
+  // large.
+  large_sizes: List<u32>,
   moves: Pool<Move>,
   // The pending moves, oldest first. Their pool's own links are for their pages' departures.
   queue: Chain<Move> = Chain.new(),
@@ -143,18 +151,16 @@ pub fn Heap.new(take layout: Layout, limits: Limits) -> Heap {
 
   memory = List.filled(limits.pages * layout.page_size, unwritten_byte)
   max_moves = max_pending_moves(classes, limits)
-
-  // These only fill the fields of vacant records.
-  slot = Slot { page: Id<Page>(0), offset: 0 }
-  object = Id<Object>(0)
+  has_large = layout.classes.any(class => is_large(class.size))
   Heap {
     layout,
     slice_size: limits.slice_size,
     memory,
     classes,
     pages: Pool.new(limits.pages, Page { class: 0 }),
-    objects: Pool.new(limits.objects, Object { serial: no_serial, size: 0, slot }),
-    moves: Pool.new(max_moves, Move { object, target: slot, copied: 0 }),
+    objects: Pool.new(limits.objects, Object { serial: no_serial, place: Place.at(0, 0) }),
+    large_sizes: touched_list(if has_large { limits.objects + 1 } else { 0 }, u32(0)),
+    moves: Pool.new(max_moves, Move { object: Id<Object>(0), size: 0, source: 0, target: 0 }),
     queue_links: Links.new(max_moves),
   }
 }
@@ -180,7 +186,8 @@ pub fn Heap.allocate(edit self, size: Size) -> Handle fails AllocateError {
   }
 
   @last_serial += 1
-  id = @objects.acquire(Object { serial: @last_serial, size: u32(size), slot })
+  id = @objects.acquire(Object { serial: @last_serial, place: Place.at(slot.address, size) })
+  if is_large(size) { @large_sizes[u32(id)] = u32(size) }
   @objects.links.push_front(edit @pages.at(slot.page).residents, id)
 
   edit class = @classes[class_index]
@@ -233,9 +240,8 @@ pub fn Heap.bytes(self, handle: Handle) -> [u8] fails AccessError {
   claim terminates
   claim never allocates
 
-  object = @objects.at(@find(handle) else fail :stale_handle)
-  start = @address(object.slot)
-  @memory[start..start + object.size]
+  Extent { address, size } = @extent(@find(handle) else fail :stale_handle)
+  @memory[address..address + size]
 }
 
 // Overwrites part of an object, starting `offset` bytes into it.
@@ -246,10 +252,11 @@ pub fn Heap.write(edit self, handle: Handle, offset: Int, bytes: [u8]) fails Acc
   claim Heap.store.calls.size <= 2
   claim before Heap.store(bytes: stored) { stored.size <= bytes.size }
 
-  object = @objects.at(@find(handle) else fail :stale_handle)
-  if not 0 <= offset <= object.size - bytes.size { fail :out_of_bounds }
-  @store(object.slot, offset, bytes)
-  if object.move is some(move) { @mirror_write(move, offset, bytes) }
+  id = @find(handle) else fail :stale_handle
+  place = @objects.at(id).place
+  size = place.size() else return @write_large_or_moving(id, offset, bytes)
+  if not 0 <= offset <= Int(size) - bytes.size { fail :out_of_bounds }
+  @store(place.address() + offset, bytes)
 }
 
 pub fn Heap.usage(self, class: Size) -> Usage {
@@ -274,10 +281,29 @@ fn Heap.find(self, handle: Handle) -> Id<Object>? {
   if @objects.at(id).serial == handle.serial { id } else { none }
 }
 
+// A moving object's bytes are in its source slot.
+inline fn Heap.extent(self, id: Id<Object>) -> Extent {
+  place = @objects.at(id).place
+  if place.size() is some(size) { return Extent { address: place.address(), size } }
+
+  hint.cold_path()
+  move = @move_of(id) else return Extent { address: place.address(), size: @large_sizes[u32(id)] }
+  Extent { address: @moves.at(move).source, size: @moves.at(move).size }
+}
+
+fn Heap.write_large_or_moving(edit self, id: Id<Object>, offset: Int, bytes: [u8])
+    fails AccessError {
+  hint.no_inline()
+  Extent { address, size } = @extent(id)
+  if not 0 <= offset <= size - bytes.size { fail :out_of_bounds }
+  @store(address + offset, bytes)
+  if @move_of(id) is some(move) { @mirror_write(move, offset, bytes) }
+}
+
 // Returns the hole that the object leaves, which the caller has to fill or release.
 fn Heap.remove_object(edit self, id: Id<Object>) -> Slot {
-  if @objects.at(id).move is some(move) { @finish_move(move) }
-  hole = @objects.at(id).slot
+  if @move_of(id) is some(move) { @finish_move(move) }
+  hole = @slot_at(@objects.at(id).place.address())
   @objects.at(id).serial = no_serial
   @objects.links.unlink(edit @pages.at(hole.page).residents, id)
   @objects.release(id)
@@ -327,22 +353,26 @@ fn Heap.release_if_drained(edit self, page: Id<Page>) {
 fn Heap.take_slot(edit self, id: Id<Page>) -> Slot {
   start = @page_start(id)
   edit page = @pages.at(id)
-  Slot { page: id, offset: page.free_slots.pop(@memory[start..], @classes[page.class].slot_size) }
+  offset = page.free_slots.pop(@memory[start..], @classes[page.class].slot_size)
+  Slot { page: id, address: start + offset }
 }
 
 fn Heap.release_slot(edit self, slot: Slot) {
   start = @page_start(slot.page)
-  @pages.at(slot.page).free_slots.push(edit @memory[start..], slot.offset)
+  @pages.at(slot.page).free_slots.push(edit @memory[start..], u32(slot.address - start))
 }
 
-fn Heap.store(edit self, slot: Slot, offset: Int, bytes: [u8]) {
-  start = @address(slot) + offset
-  @memory[start..start + bytes.size].copy_from(bytes)
+fn Heap.store(edit self, address: Int, bytes: [u8]) {
+  @memory[address..address + bytes.size].copy_from(bytes)
 }
 
 fn Heap.page_start(self, page: Id<Page>) -> Int { (Int(page) - 1) * @layout.page_size }
 
-fn Heap.address(self, slot: Slot) -> Int { @page_start(slot.page) + slot.offset }
+fn Heap.page_at(self, address: Address) -> Id<Page> {
+  Id<Page>(u32(address / @layout.page_size + 1))
+}
+
+fn Heap.slot_at(self, address: Address) -> Slot { Slot { page: @page_at(address), address } }
 
 pub spec fn Heap.is_within_tolerance(self) -> Bool {
   @classes.size == @layout.classes.size and every index, class in @classes {

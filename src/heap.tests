@@ -5,17 +5,16 @@ pub data Home { page: Int, offset: Int }
 
 pub fn home_of(heap: Heap, handle: Handle) -> Home {
   slot = heap.home(heap.find(handle) else panic("the object is missing"))
-  Home { page: Int(slot.page), offset: slot.offset }
+  Home { page: Int(slot.page), offset: slot.address - heap.page_start(slot.page) }
 }
 
 pub fn bytes_left_to_copy(heap: Heap, handle: Handle) -> Int {
-  object = heap.objects.at(heap.find(handle) else panic("the object is missing"))
-  if object.move is some(move) { object.size - heap.moves.at(move).copied } else { 0 }
+  move = heap.move_of(heap.find(handle) else panic("the object is missing")) else return 0
+  heap.moves.at(move).size - heap.moves.at(move).copied
 }
 
 fn Heap.home(self, id: Id<Object>) -> Slot {
-  object = @objects.at(id)
-  if object.move is some(move) { @moves.at(move).target } else { object.slot }
+  @slot_at(if @move_of(id) is some(move) { @moves.at(move).target } else { @extent(id).address })
 }
 
 // Recounts all that a heap keeps track of.
@@ -27,7 +26,7 @@ pub fn audit(heap: Heap) {
   moves = pool.in_use(heap.moves)
   queued = pool.members(heap.queue_links, heap.queue).map(move => heap.moves.at(move).object)
   expect queued.size == moves.size
-  expect Set.of(queued.filter_map(object => heap.objects.at(object).move)) == Set.of(moves)
+  expect Set.of(queued.filter_map(object => heap.move_of(object))) == Set.of(moves)
 
   for index, class in heap.classes {
     owned = pages.filter(id => heap.pages.at(id).class == index)
@@ -46,10 +45,11 @@ fn audit_page(heap: Heap, id: Id<Page>) {
   class = heap.classes[page.class]
   homes = pool.members(heap.objects.links, page.residents).map(object => heap.home(object))
   leavers = pool.members(heap.moves.links, page.departures).map(move => heap.moves.at(move).object)
-  taken = homes + leavers.map(object => heap.objects.at(object).slot)
+  taken = homes + leavers.map(object => heap.slot_at(heap.extent(object).address))
   expect not taken.is_empty() and taken.all(slot => slot.page == id)
 
-  var offsets = taken.map(slot => Int(slot.offset)), free_slots = copy page.free_slots
+  var offsets = taken.map(slot => slot.address - heap.page_start(id))
+  var free_slots = copy page.free_slots
   for _ in taken.size..class.slots_per_page {
     offsets.push(free_slots.pop(heap.memory[heap.page_start(id)..], class.slot_size))
   }

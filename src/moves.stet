@@ -11,7 +11,7 @@
 part of heap
 
 // The first `copied` bytes of the target are the same as the object's.
-type Move { object: Id<Object>, target: Slot, copied: u32 }
+type Move { object: Id<Object>, size: u32, source: Address, target: Address, copied: u32 = 0 }
 
 // Copies one slice of the oldest pending move, if there is one.
 pub fn Heap.step(edit self) {
@@ -21,9 +21,8 @@ pub fn Heap.step(edit self) {
   claim before Heap.copy_bytes(size: size) { size <= old @slice_size }
 
   move = @queue.first() else return
-  object = @objects.at(@moves.at(move).object)
   @copy_slice(move)
-  if @moves.at(move).copied == object.size { @finish_move(move) }
+  if @moves.at(move).copied == @moves.at(move).size { @finish_move(move) }
 }
 
 // The number of moves, in all classes, that are waiting for more calls of `step`.
@@ -35,8 +34,12 @@ fn max_pending_moves(classes: [Class], limits: Limits) -> Capacity {
   min(limits.objects, limits.pages * Int(smallest.slots_per_page) / 2)
 }
 
+inline fn Heap.move_of(self, object: Id<Object>) -> Id<Move>? {
+  Id<Move>(try @objects.at(object).place.move_number())
+}
+
 // Moves one object from the class's designated page, so that the hole's page stays full.
-fn Heap.fill_hole(edit self, hole: Slot) {
+inline fn Heap.fill_hole(edit self, hole: Slot) {
   edit class = @classes[@pages.at(hole.page).class]
   designated = class.partial.last() else panic("a class at its tolerance has a partly used page")
   class.moves_begun += 1
@@ -45,74 +48,77 @@ fn Heap.fill_hole(edit self, hole: Slot) {
   @change_residence(mover, designated, hole.page)
 
   // If it's still on its way to the designated page, it starts again and goes straight to the hole.
-  if @objects.at(mover).move is some(earlier) { @release_slot(@end_move(earlier).target) }
+  if @move_of(mover) is some(earlier) { @release_slot(@slot_at(@end_move(earlier).target)) }
 
-  object = @objects.at(mover)
-  if object.size <= @slice_size {
-    @copy_bytes(object.slot, hole, 0, object.size)
-    @change_slot(mover, hole)
+  Extent { address, size } = @extent(mover)
+  if size <= @slice_size {
+    // An object this small has never been left moving, so its slot is in the designated page.
+    @copy_bytes(address, hole.address, size)
+    @release_slot(Slot { page: designated, address })
+    @objects.at(mover).place = Place.at(hole.address, size)
   } else {
-    @copy_slice(@begin_move(mover, hole))
+    @begin_move(Move { object: mover, size, source: address, target: hole.address })
   }
 
   @close_if_empty(designated)
 }
 
-fn Heap.begin_move(edit self, object: Id<Object>, target: Slot) -> Id<Move> {
-  id = @moves.acquire(Move { object, target, copied: 0 })
+// Copies the move's first slice, and leaves the rest pending.
+fn Heap.begin_move(edit self, move: Move) {
+  id = @moves.acquire(move)
   @queue_links.push_back(edit @queue, id)
-  @objects.at(object).move = id
+  @objects.at(move.object).place = Place.moving(u32(id))
 
-  edit source = @pages.at(@objects.at(object).slot.page)
+  edit source = @pages.at(@page_at(move.source))
   @moves.links.push_front(edit source.departures, id)
   @classes[source.class].pending_moves += 1
-  id
+  @copy_slice(id)
 }
 
 fn Heap.copy_slice(edit self, id: Id<Move>) {
   move = @moves.at(id)
-  object = @objects.at(move.object)
-  size = min(Int(object.size - move.copied), @slice_size)
-  @copy_bytes(object.slot, move.target, move.copied, size)
+  size = min(Int(move.size - move.copied), @slice_size)
+  @copy_bytes(move.source + move.copied, move.target + move.copied, size)
   @moves.at(id).copied += u32(size)
 }
 
 // Every move copies through here, so that the claims of `free` and `step` can limit it.
-fn Heap.copy_bytes(edit self, from: Slot, to: Slot, offset: Int, size: Int) {
-  @memory.copy_items(@address(from) + offset, @address(to) + offset, size)
-}
+fn Heap.copy_bytes(edit self, from: Int, to: Int, size: Int) { @memory.copy_items(from, to, size) }
 
 // Repeats a write in the part of the target that has been copied, which no later slice will cover.
 fn Heap.mirror_write(edit self, id: Id<Move>, offset: Int, bytes: [u8]) {
   move = @moves.at(id)
   if offset < move.copied {
-    @store(move.target, offset, bytes.first_items(move.copied - offset))
+    @store(move.target + offset, bytes.first_items(move.copied - offset))
   }
 }
 
 // Leaves the object in its target slot, whether or not all of its bytes have got there.
 fn Heap.finish_move(edit self, id: Id<Move>) {
   move = @end_move(id)
-  source = @objects.at(move.object).slot.page
-  @change_slot(move.object, move.target)
-  @release_if_drained(source)
+  source = @slot_at(move.source)
+  @release_slot(source)
+  @objects.at(move.object).place = Place.at(move.target, move.size)
+  @release_if_drained(source.page)
 }
 
 // Leaves the object in its source slot, and returns the hole that it was to fill.
 fn Heap.undo_move(edit self, id: Id<Move>) -> Slot {
   move = @end_move(id)
-  @change_residence(move.object, move.target.page, @objects.at(move.object).slot.page)
-  move.target
+  hole = @slot_at(move.target)
+  @change_residence(move.object, hole.page, @page_at(move.source))
+  hole
 }
 
-// Removes a move from the heap's records. The caller decides what becomes of its two slots.
+// Removes a move from the heap's records, and gives the object its source's address again. The
+// caller decides what becomes of its two slots.
 fn Heap.end_move(edit self, id: Id<Move>) -> Move {
   move = @moves.at(id)
-  edit source = @pages.at(@objects.at(move.object).slot.page)
+  edit source = @pages.at(@page_at(move.source))
   @moves.links.unlink(edit source.departures, id)
   @classes[source.class].pending_moves -= 1
 
-  @objects.at(move.object).move = none
+  @objects.at(move.object).place = Place.at(move.source, move.size)
   @queue_links.unlink(edit @queue, id)
   @moves.release(id)
   move
@@ -121,9 +127,4 @@ fn Heap.end_move(edit self, id: Id<Move>) -> Move {
 fn Heap.change_residence(edit self, object: Id<Object>, from: Id<Page>, to: Id<Page>) {
   @objects.links.unlink(edit @pages.at(from).residents, object)
   @objects.links.push_back(edit @pages.at(to).residents, object)
-}
-
-fn Heap.change_slot(edit self, object: Id<Object>, to: Slot) {
-  @release_slot(@objects.at(object).slot)
-  @objects.at(object).slot = to
 }
