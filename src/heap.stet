@@ -10,13 +10,11 @@ import hint
 import ./layout { Layout, Tolerance }
 import ./place { Address, Place, is_large }
 import ./pool { Capacity, Chain, Id, Links, Pool, touched_list }
+import ./serial { Serial }
 import ./slots { FreeSlots }
 
 // Memory that's filled with zeros is only mapped when it's first used, which would stall that call.
 const unwritten_byte: u8 = 0xa5
-
-// The serial number of a record that holds no object.
-const no_serial: u64 = 0
 
 pub type SliceSize = Int where it >= 1
 
@@ -29,8 +27,8 @@ pub data Limits {
 }
 
 // Refers to an object wherever it moves. Nothing ties it to one heap, so use it only with the heap
-// that it came from. No two objects get the same serial number, as 64 bits last for centuries.
-pub type Handle { index: u32, serial: u64 } where serial != no_serial
+// that it came from. No two objects get the same index and serial number.
+pub type Handle { index: u32, serial: Serial } where u64(serial) != 0
 
 pub Handle is Equal
 
@@ -40,7 +38,7 @@ pub fn Handle.to_bytes(self) -> [u8; 12] {
 
   var bytes = [u8(0); 12]
   bytes.store_le32(0, @index)
-  bytes.store_le64(4, @serial)
+  bytes.store_le64(4, u64(@serial))
   bytes
 }
 
@@ -49,7 +47,7 @@ pub fn Handle.from_bytes(bytes: [u8]) -> Handle? {
   require bytes.size == 12
 
   serial = bytes.load_le64(4)
-  if serial == no_serial { none } else { Handle { index: bytes.load_le32(0), serial } }
+  if serial == 0 { none } else { Handle { index: bytes.load_le32(0), serial: Serial(serial) } }
 }
 
 pub table AllocateError | reason: Str {
@@ -88,7 +86,7 @@ type Slot { page: Id<Page>, address: Address }
 type Extent { address: Address, size: u32 }
 
 // Every read and write waits for one of these, so it's kept small.
-type Object { serial: u64, place: Place }
+type Object { serial: Serial, place: Place }
 
 type Page {
   class: u32,
@@ -128,7 +126,6 @@ pub type Heap {
   queue: Chain<Move> = Chain.new(),
   queue_links: Links<Move>,
   draining_pages: u32 = 0,
-  last_serial: u64 = no_serial,
 }
   claim every pub method {
     if (old self).is_within_tolerance() { @is_within_tolerance() }
@@ -158,7 +155,7 @@ pub fn Heap.new(take layout: Layout, limits: Limits) -> Heap {
     memory,
     classes,
     pages: Pool.new(limits.pages, Page { class: 0 }),
-    objects: Pool.new(limits.objects, Object { serial: no_serial, place: Place.at(0, 0) }),
+    objects: Pool.new(limits.objects, Object { serial: Serial(0), place: Place.at(0, 0) }),
     large_sizes: touched_list(if has_large { limits.objects + 1 } else { 0 }, u32(0)),
     moves: Pool.new(max_moves, Move { object: Id<Object>(0), size: 0, source: 0, target: 0 }),
     queue_links: Links.new(max_moves),
@@ -171,9 +168,7 @@ pub fn Heap.allocate(edit self, size: Size) -> Handle fails AllocateError {
   claim terminates
   claim never allocates
   tested claim if fails { identical(self, old self) }
-  tested claim if succeeds {
-    @has(result) and old @last_serial < result.serial <= @last_serial
-  }
+  tested claim if succeeds { @has(result) and not (old self).has_expired(result) }
 
   class_index = @layout.class_of(size) else fail :too_large
   if @objects.vacancies == 0 { fail :too_many_objects }
@@ -185,8 +180,9 @@ pub fn Heap.allocate(edit self, size: Size) -> Handle fails AllocateError {
     none => @take_slot(page)
   }
 
-  @last_serial += 1
-  id = @objects.acquire(Object { serial: @last_serial, place: Place.at(slot.address, size) })
+  id = @objects.acquire()
+  serial = @objects.at(id).serial.on_allocate(slot.address, class_index)
+  @objects.at(id) = Object { serial, place: Place.at(slot.address, size) }
   if is_large(size) { @large_sizes[u32(id)] = u32(size) }
   @objects.links.push_front(edit @pages.at(slot.page).residents, id)
 
@@ -196,7 +192,7 @@ pub fn Heap.allocate(edit self, size: Size) -> Handle fails AllocateError {
     @pages.links.unlink(edit class.partial, page)
   }
 
-  Handle { index: u32(id), serial: @last_serial }
+  Handle { index: u32(id), serial }
 }
 
 // Frees an object. If its hole would give the class more partly used pages than it tolerates, one
@@ -210,6 +206,7 @@ pub fn Heap.free(edit self, handle: Handle) fails AccessError {
   tested claim fails == not (old self).has(handle)
   tested claim if fails { identical(self, old self) }
   tested claim not @has(handle)
+  tested claim if succeeds { @has_expired(handle) }
   tested claim every other: Handle { other == handle or @has(other) == (old self).has(other) }
 
   // At most one object moves, and none in a class that's below its tolerance.
@@ -221,7 +218,8 @@ pub fn Heap.free(edit self, handle: Handle) fails AccessError {
   id = @find(handle) else fail :stale_handle
   hole = @remove_object(id)
 
-  edit class = @classes[@pages.at(hole.page).class]
+  // The handle is here long before the record, so the choice below needn't wait for the record.
+  edit class = @classes[handle.serial.class() else @pages.at(hole.page).class]
   class.object_count -= 1
   was_full = @pages.at(hole.page).residents.size + 1 == class.slots_per_page
   if was_full and class.partial.size >= class.tolerance {
@@ -240,6 +238,8 @@ pub fn Heap.bytes(self, handle: Handle) -> [u8] fails AccessError {
   claim terminates
   claim never allocates
 
+  // This way the bytes are usually loaded while the record is, and not after it.
+  @memory.prefetch(handle.serial.likely_address())
   Extent { address, size } = @extent(@find(handle) else fail :stale_handle)
   @memory[address..address + size]
 }
@@ -278,7 +278,7 @@ pub fn Heap.free_pages(self) -> Size { @pages.vacancies }
 
 fn Heap.find(self, handle: Handle) -> Id<Object>? {
   id = try @objects.id_at(handle.index)
-  if @objects.at(id).serial == handle.serial { id } else { none }
+  if @objects.at(id).serial == handle.serial and handle.serial.is_in_use() { id } else { none }
 }
 
 // A moving object's bytes are in its source slot.
@@ -304,7 +304,7 @@ fn Heap.write_large_or_moving(edit self, id: Id<Object>, offset: Int, bytes: [u8
 fn Heap.remove_object(edit self, id: Id<Object>) -> Slot {
   if @move_of(id) is some(move) { @finish_move(move) }
   hole = @slot_at(@objects.at(id).place.address())
-  @objects.at(id).serial = no_serial
+  @objects.at(id).serial = @objects.at(id).serial.on_free()
   @objects.links.unlink(edit @pages.at(hole.page).residents, id)
   @objects.release(id)
   hole
@@ -323,7 +323,9 @@ fn Heap.open_page(edit self, class_index: Size) fails AllocateError {
     }
 
     class.page_count += 1
-    @pages.acquire(Page { class: u32(class_index) })
+    vacant = @pages.acquire()
+    @pages.at(vacant) = Page { class: u32(class_index) }
+    vacant
   }
 
   @pages.links.push_front(edit class.partial, page)
@@ -380,7 +382,8 @@ pub spec fn Heap.is_within_tolerance(self) -> Bool {
   }
 }
 
-// Whether a handle is too old to be given out again, and refers to nothing.
+// Whether a handle refers to nothing, and can't be given out from now on.
 pub spec fn Heap.has_expired(self, handle: Handle) -> Bool {
-  handle.serial <= @last_serial and not @has(handle)
+  id = @objects.id_at(handle.index) else return true
+  u64(handle.serial) <= u64(@objects.at(id).serial) and not @has(handle)
 }

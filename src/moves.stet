@@ -65,7 +65,8 @@ inline fn Heap.fill_hole(edit self, hole: Slot) {
 
 // Copies the move's first slice, and leaves the rest pending.
 fn Heap.begin_move(edit self, move: Move) {
-  id = @moves.acquire(move)
+  id = @moves.acquire()
+  @moves.at(id) = move
   @queue_links.push_back(edit @queue, id)
   @objects.at(move.object).place = Place.moving(u32(id))
 

@@ -50,17 +50,16 @@ pub fn Pool.id_at(self, index: u32) -> Id<T>? {
 
 pub fn Pool.at(self, id: Id<T>) -> edit T { @values[u32(id)] }
 
-// Stores a value in a vacant record, which is in no chain.
-pub inline fn Pool.acquire(edit self, value: T) -> Id<T> {
+// Returns a vacant record, which is in no chain and still has its last value.
+pub inline fn Pool.acquire(edit self) -> Id<T> {
   if @vacancies == 0 { panic("a caller makes sure that the pool has a vacancy") }
   id = @first_vacant
   @first_vacant = @links.of(id).next
   @vacancies -= 1
-  @at(id) = value
   id
 }
 
-// The record mustn't be in a chain. It keeps its value until it's acquired again.
+// The record mustn't be in a chain.
 pub inline fn Pool.release(edit self, id: Id<T>) {
   @links.of(id).next = @first_vacant
   @first_vacant = id

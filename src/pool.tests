@@ -8,12 +8,14 @@ test "two chains in one pool behave like two lists" (steps: List<(Bool, Step)>) 
     edit model = models[Int(side)]
     match step {
       :push_front(value) => if pool.vacancies > 0 {
-        id = pool.acquire(value)
+        id = pool.acquire()
+        pool.at(id) = value
         pool.links.push_front(edit chain, id)
         model.insert(0, value)
       }
       :push_back(value) => if pool.vacancies > 0 {
-        id = pool.acquire(value)
+        id = pool.acquire()
+        pool.at(id) = value
         pool.links.push_back(edit chain, id)
         model.push(value)
       }

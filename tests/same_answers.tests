@@ -166,3 +166,10 @@ test "objects of around 64 KiB and over give the plain heap's answers" {
   twins.swing(400, step_chance: 0.1)
   for class in 1..4 { expect twins.heap.usage(class).moves_begun > 0 }
 }
+
+test "more classes than a handle can name give the plain heap's answers" {
+  layout = Layout.new(90, List.filled_by(40, class => SizeClass { size: class + 4 }))
+  var twins = Twins.new(layout, Limits { pages: 200, objects: 500, slice_size: 16 }, 1)
+  twins.swing(1600, step_chance: 0.1)
+  expect twins.heap.usage(each(30, 31, 32)).moves_begun > 0
+}
