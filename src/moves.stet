@@ -60,7 +60,15 @@ inline fn Heap.fill_hole(edit self, hole: Slot) {
     @begin_move(Move { object: mover, size, source: address, target: hole.address })
   }
 
+  @prefetch_next_mover(designated)
   @close_if_empty(designated)
+}
+
+// A designated page gives up its residents in order, so each move can load what the next two need.
+inline fn Heap.prefetch_next_mover(self, designated: Id<Page>) {
+  next = @pages.at(designated).residents.first() else return
+  @memory.prefetch(@objects.at(next).place.address())
+  @objects.prefetch_after(next)
 }
 
 // Copies the move's first slice, and leaves the rest pending.

@@ -66,6 +66,13 @@ pub inline fn Pool.release(edit self, id: Id<T>) {
   @vacancies += 1
 }
 
+// Starts loading the record that follows this one in its chain.
+pub inline fn Pool.prefetch_after(self, id: Id<T>) {
+  next = u32(@links.of(id).next)
+  @values.prefetch(next)
+  @links.by_id.prefetch(next)
+}
+
 pub fn Links.new(capacity: Capacity) -> Links<T> {
   Links { by_id: touched_list(capacity + 1, Link<T> { previous: Id<T>(0), next: Id<T>(0) }) }
 }
