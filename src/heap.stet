@@ -138,7 +138,7 @@ pub type Heap {
 
 // Takes and touches all the memory that the heap will ever use, so call it at startup.
 pub fn Heap.new(take layout: Layout, limits: Limits) -> Heap {
-  tested claim result.is_within_tolerance()
+  claim result.is_within_tolerance()
 
   classes = List.filled_by(layout.classes.size, class => Class {
     slot_size: u32(layout.classes[class].size),
@@ -167,8 +167,8 @@ pub fn Heap.new(take layout: Layout, limits: Limits) -> Heap {
 pub fn Heap.allocate(edit self, size: Size) -> Handle fails AllocateError {
   claim terminates
   claim never allocates
-  tested claim if fails { identical(self, old self) }
-  tested claim if succeeds { @has(result) and not (old self).has_expired(result) }
+  claim if fails { identical(self, old self) }
+  claim if succeeds { @has(result) and not (old self).has_expired(result) }
 
   class_index = @layout.class_of(size) else fail :too_large
   if @objects.vacancies == 0 { fail :too_many_objects }
@@ -203,15 +203,15 @@ pub fn Heap.free(edit self, handle: Handle) fails AccessError {
   claim never allocates
   claim Heap.copy_bytes.calls.size <= 1
   claim before Heap.copy_bytes(size: size) { size <= old @slice_size }
-  tested claim fails == not (old self).has(handle)
-  tested claim if fails { identical(self, old self) }
-  tested claim not @has(handle)
-  tested claim if succeeds { @has_expired(handle) }
-  tested claim every other: Handle { other == handle or @has(other) == (old self).has(other) }
+  claim fails == not (old self).has(handle)
+  claim if fails { identical(self, old self) }
+  claim not @has(handle)
+  claim if succeeds { @has_expired(handle) }
+  claim every other: Handle { other == handle or @has(other) == (old self).has(other) }
 
   // At most one object moves, and none in a class that's below its tolerance.
   claim Heap.fill_hole.calls.size <= 1
-  tested claim every index, was in old @classes {
+  claim every index, was in old @classes {
     @classes[index].moves_begun <= was.moves_begun + Int(was.partial.size >= was.tolerance)
   }
 
@@ -219,11 +219,12 @@ pub fn Heap.free(edit self, handle: Handle) fails AccessError {
   hole = @remove_object(id)
 
   // The handle is here long before the record, so the choice below needn't wait for the record.
-  edit class = @classes[handle.serial.class() else @pages.at(hole.page).class]
+  class_index = handle.serial.class() else @pages.at(hole.page).class
+  edit class = @classes[class_index]
   class.object_count -= 1
   was_full = @pages.at(hole.page).residents.size + 1 == class.slots_per_page
   if was_full and class.partial.size >= class.tolerance {
-    @fill_hole(hole)
+    @fill_hole(class_index, hole)
   } else {
     if was_full { @pages.links.push_front(edit class.partial, hole.page) }
     @release_slot(hole)
@@ -248,7 +249,7 @@ pub fn Heap.bytes(self, handle: Handle) -> [u8] fails AccessError {
 pub fn Heap.write(edit self, handle: Handle, offset: Int, bytes: [u8]) fails AccessError {
   claim terminates
   claim never allocates
-  tested claim if fails { identical(self, old self) }
+  claim if fails { identical(self, old self) }
   claim Heap.store.calls.size <= 2
   claim before Heap.store(bytes: stored) { stored.size <= bytes.size }
 

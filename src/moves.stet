@@ -39,8 +39,8 @@ inline fn Heap.move_of(self, object: Id<Object>) -> Id<Move>? {
 }
 
 // Moves one object from the class's designated page, so that the hole's page stays full.
-inline fn Heap.fill_hole(edit self, hole: Slot) {
-  edit class = @classes[@pages.at(hole.page).class]
+inline fn Heap.fill_hole(edit self, class_index: Size, hole: Slot) {
+  edit class = @classes[class_index]
   designated = class.partial.last() else panic("a class at its tolerance has a partly used page")
   class.moves_begun += 1
 
