@@ -17,5 +17,6 @@
 - Classes are listed from smallest to largest. Class and page sizes are from 4 bytes to just under 4 GiB, and no object spans pages.
 - An object has exactly the size that was asked for, which may be zero. A write past that is refused, even if its slot has room.
 - Slots are packed end to end, with no padding for alignment.
+- A handle's 12 bytes mean something only to the heap that it came from. They don't say which of two objects is older.
 - An allocation is refused as `:too_large` first, then as `:too_many_objects`, and last for lack of a page.
 - A pending move can end without a step: when its object is freed, or when an allocation takes the hole in its place. A later free can also send the object to another hole, which starts its move again at the back of the queue.

@@ -45,7 +45,7 @@ Take a class with n objects, p slots to a page and tolerance k, and let j be the
 - **An object that's larger than `slice_size` moves in slices.** The free copies the first, and you call `step()` for each of the rest. Until then the move can hold one extra page, which is *draining* and isn't counted as partly used. If another class needs that page, its allocation fails with `:pages_draining`, and succeeds after enough steps.
 - **Even if you never call `step()`,** a class uses at most ⌈m / p⌉ pages, where m is the most objects that it has had at once.
 
-Beside its pages, a heap keeps about 35 bytes for each object that its limits allow, and 56 for each page. If a class is larger than a slice, add up to 48 for each object. The layout has a table of 4 bytes for each size up to the largest class, in steps of the largest power of two that divides every class's size.
+Beside its pages, a heap keeps 24 bytes for each object that its limits allow, and 44 for each page. If a class is larger than a slice, add up to 48 for each object, and if one is 65,534 bytes or larger, add 4. The layout has a table of 4 bytes for each size up to the largest class, in steps of the largest power of two that divides every class's size.
 
 ## What's proved
 These hold for every call that returns.
@@ -58,14 +58,16 @@ These hold for every call that returns.
 - A handle's bytes read back as the same handle.
 
 ## What's only tested
-That objects keep their bytes through moves and never overlap, that the heap's counts match its real pages, that a class at its tolerance only moves an object for a hole in a full page, the two bounds for pending moves, which allocations, reads and writes are refused, and that no page is lost. tests/ checks these against a plain model after every call, and test/soak.stet runs 300,000 objects in exactly their budget of pages. That the calls have no loops is seen by reading the code, and isn't proved. Indexes and sums that the compiler can't prove safe are checked at run time, so a bug there would panic.
+That objects keep their bytes through moves and never overlap, that the heap's counts match its real pages, that a class at its tolerance only moves an object for a hole in a full page, the two bounds for pending moves, which allocations, reads and writes are refused, and that no page is lost. tests/ checks these against a plain model after every call, and compares the heap's counts, refusals and bytes with those of a slow heap that makes the same choices. test/soak.stet runs 300,000 objects in exactly their budget of pages. That the calls have no loops is seen by reading the code, and isn't proved. Indexes and sums that the compiler can't prove safe are checked at run time, so a bug there would panic.
 
 ## Speed
 bench/main.stet frees objects at random and replaces them. These are its mean times on one x86-64 machine, with tolerance one and 256-byte slices. A large heap does the same work in each call, but waits for cache misses.
 
 | Objects | Their size | `allocate` | `free` | `step` |
 |-:|-:|-:|-:|-:|
-| 1,000 | 64 | 7 ns | 17 ns | |
-| 4,000,000 | 64 | 11 ns | 200 ns | |
-| 1,000 | 4,096 | 10 ns | 31 ns | 10 ns |
-| 100,000 | 4,096 | 13 ns | 237 ns | 38 ns |
+| 1,000 | 64 | 9 ns | 19 ns | |
+| 4,000,000 | 64 | 11 ns | 171 ns | |
+| 1,000 | 4,096 | 11 ns | 35 ns | 16 ns |
+| 100,000 | 4,096 | 16 ns | 156 ns | 42 ns |
+
+bench/controller.stet turns over up to 150,400 objects of five classes in 20 MB of pages, with random reads and writes in between. Its 100 million calls take about 10 s there and 26.5 MB, counting the caller's own work and lists. Most of that time is cache misses: with a hundredth as many objects, the same calls take 2 s. That machine is shared, and its times can double from one run to the next.

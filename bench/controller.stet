@@ -1,7 +1,7 @@
 // Times a controller's steady turnover of objects, in a heap of exactly their page budget.
 //
-// Usage: controller [CALLS [SCALE]], where SCALE is a percentage of the usual peak counts. It
-// prints the same lines for any correct heap, and logs the time.
+// Usage: controller [CALLS [SCALE]], where SCALE is a percentage of the usual peak counts. It logs
+// the time, and prints a checksum and the heap's counts, so that two builds can be compared.
 
 import compactfit { Handle, Heap, Layout, Limits, SizeClass }
 import random
