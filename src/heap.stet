@@ -6,7 +6,6 @@
 
 part moves
 
-import hint
 import ./layout { Layout, Tolerance }
 import ./place { Address, Place, is_large }
 import ./pool { Capacity, Chain, Id, Links, Pool, touched_list }
@@ -287,14 +286,12 @@ inline fn Heap.extent(self, id: Id<Object>) -> Extent {
   place = @objects.at(id).place
   if place.size() is some(size) { return Extent { address: place.address(), size } }
 
-  hint.cold_path()
   move = @move_of(id) else return Extent { address: place.address(), size: @large_sizes[u32(id)] }
   Extent { address: @moves.at(move).source, size: @moves.at(move).size }
 }
 
 fn Heap.write_large_or_moving(edit self, id: Id<Object>, offset: Int, bytes: [u8])
     fails AccessError {
-  hint.no_inline()
   Extent { address, size } = @extent(id)
   if not 0 <= offset <= size - bytes.size { fail :out_of_bounds }
   @store(address + offset, bytes)
