@@ -4,7 +4,7 @@ pub module
 
 import ./src/heap
 import ./src/layout
-import ./src/pool
+import ./src/links
 
 pub type Layout = layout.Layout
 pub type SizeClass = layout.SizeClass
@@ -14,7 +14,7 @@ pub type LayoutError = layout.LayoutError
 
 pub type Heap = heap.Heap
 pub type Limits = heap.Limits
-pub type Capacity = pool.Capacity
+pub type Capacity = links.Capacity
 pub type SliceSize = heap.SliceSize
 pub type Handle = heap.Handle
 pub type Usage = heap.Usage

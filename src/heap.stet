@@ -7,10 +7,12 @@
 part moves
 
 import ./layout { Layout, Tolerance }
+import ./links { Capacity, Chain, Id, Links }
 import ./place { Address, Place, is_large }
-import ./pool { Capacity, Chain, Id, Links, Pool, touched_list }
+import ./pool { Pool }
 import ./serial { Serial }
 import ./slots { FreeSlots }
+import ./touched { touched_list }
 
 // Memory that's filled with zeros is only mapped when it's first used, which would stall that call.
 const unwritten_byte: u8 = 0xa5
@@ -153,11 +155,19 @@ pub fn Heap.new(take layout: Layout, limits: Limits) -> Heap {
     slice_size: limits.slice_size,
     memory,
     classes,
-    pages: Pool.new(limits.pages, Page { class: 0 }),
-    objects: Pool.new(limits.objects, Object { serial: Serial(0), place: Place.at(0, 0) }),
+    pages: Pool.new(limits.pages, 2 * classes.size, Page { class: 0 }),
+    objects: Pool.new(limits.objects, limits.pages, Object {
+      serial: Serial(0),
+      place: Place.at(0, 0),
+    }),
     large_sizes: touched_list(if has_large { limits.objects + 1 } else { 0 }, u32(0)),
-    moves: Pool.new(max_moves, Move { object: Id<Object>(0), size: 0, source: 0, target: 0 }),
-    queue_links: Links.new(max_moves),
+    moves: Pool.new(max_moves, limits.pages, Move {
+      object: Id<Object>(0),
+      size: 0,
+      source: 0,
+      target: 0,
+    }),
+    queue_links: Links.new(max_moves, 1),
   }
 }
 
@@ -183,7 +193,7 @@ pub fn Heap.allocate(edit self, size: Size) -> Handle fails AllocateError {
   serial = @objects.at(id).serial.on_allocate(slot.address, class_index)
   @objects.at(id) = Object { serial, place: Place.at(slot.address, size) }
   if is_large(size) { @large_sizes[u32(id)] = u32(size) }
-  @objects.links.push_front(edit @pages.at(slot.page).residents, id)
+  @objects.links.push_front(edit @pages.at(slot.page).residents, id, proof_only(Int(slot.page)))
 
   edit class = @classes[class_index]
   class.object_count += 1
@@ -225,7 +235,10 @@ pub fn Heap.free(edit self, handle: Handle) fails AccessError {
   if was_full and class.partial.size >= class.tolerance {
     @fill_hole(class_index, hole)
   } else {
-    if was_full { @pages.links.push_front(edit class.partial, hole.page) }
+    if was_full {
+      @pages.links.push_front(edit class.partial, hole.page, proof_only(partial_chain(class_index)))
+    }
+
     @release_slot(hole)
     @close_if_empty(hole.page)
   }
@@ -326,7 +339,7 @@ fn Heap.open_page(edit self, class_index: Size) fails AllocateError {
     vacant
   }
 
-  @pages.links.push_front(edit class.partial, page)
+  @pages.links.push_front(edit class.partial, page, proof_only(partial_chain(class_index)))
 }
 
 // Gives up a partly used page, if it has lost its last resident.
@@ -335,7 +348,11 @@ fn Heap.close_if_empty(edit self, page: Id<Page>) {
 
   edit class = @classes[@pages.at(page).class]
   @pages.links.unlink(edit class.partial, page)
-  @pages.links.push_front(edit class.draining, page)
+  @pages.links.push_front(
+    edit class.draining,
+    page,
+    proof_only(draining_chain(@pages.at(page).class)),
+  )
   @draining_pages += 1
   @release_if_drained(page)
 }
@@ -373,6 +390,13 @@ fn Heap.page_at(self, address: Address) -> Id<Page> {
 }
 
 fn Heap.slot_at(self, address: Address) -> Slot { Slot { page: @page_at(address), address } }
+
+// The numbers of the chains. A page's residents and its departures have the page's own number.
+spec fn partial_chain(class: Int) -> Int { 2 * class + 1 }
+
+spec fn draining_chain(class: Int) -> Int { 2 * class + 2 }
+
+const queue_chain = 1
 
 pub spec fn Heap.is_within_tolerance(self) -> Bool {
   @classes.size == @layout.classes.size and every index, class in @classes {

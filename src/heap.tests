@@ -17,6 +17,19 @@ fn Heap.home(self, id: Id<Object>) -> Slot {
   @slot_at(if @move_of(id) is some(move) { @moves.at(move).target } else { @extent(id).address })
 }
 
+// Compares all the fields that a call can change.
+pub fn are_same(a: Heap, b: Heap) -> Bool {
+  a.memory == b.memory
+    and a.classes == b.classes
+    and a.large_sizes == b.large_sizes
+    and a.queue == b.queue
+    and a.queue_links.by_id == b.queue_links.by_id
+    and a.draining_pages == b.draining_pages
+    and pool.are_same(a.pages, b.pages)
+    and pool.are_same(a.objects, b.objects)
+    and pool.are_same(a.moves, b.moves)
+}
+
 // Recounts all that a heap keeps track of.
 pub fn audit(heap: Heap) {
   pages = pool.in_use(heap.pages)

@@ -75,11 +75,11 @@ inline fn Heap.prefetch_next_mover(self, designated: Id<Page>) {
 fn Heap.begin_move(edit self, move: Move) {
   id = @moves.acquire()
   @moves.at(id) = move
-  @queue_links.push_back(edit @queue, id)
+  @queue_links.push_back(edit @queue, id, proof_only(queue_chain))
   @objects.at(move.object).place = Place.moving(u32(id))
 
   edit source = @pages.at(@page_at(move.source))
-  @moves.links.push_front(edit source.departures, id)
+  @moves.links.push_front(edit source.departures, id, proof_only(Int(@page_at(move.source))))
   @classes[source.class].pending_moves += 1
   @copy_slice(id)
 }
@@ -135,5 +135,5 @@ fn Heap.end_move(edit self, id: Id<Move>) -> Move {
 
 fn Heap.change_residence(edit self, object: Id<Object>, from: Id<Page>, to: Id<Page>) {
   @objects.links.unlink(edit @pages.at(from).residents, object)
-  @objects.links.push_back(edit @pages.at(to).residents, object)
+  @objects.links.push_back(edit @pages.at(to).residents, object, proof_only(Int(to)))
 }

@@ -1,7 +1,9 @@
+import ./links { Chain }
+
 type Step = push_front(u8) | push_back(u8) | remove(u8)
 
 test "two chains in one pool behave like two lists" (steps: List<(Bool, Step)>) {
-  var pool = Pool<u8>.new(6, 0), chains = [Chain<u8>.new(); 2]
+  var pool = Pool<u8>.new(6, 2, 0), chains = [Chain<u8>.new(); 2]
   var models = List.filled(2, List<u8>())
   for (side, step) in steps {
     edit chain = chains[Int(side)]
@@ -10,13 +12,13 @@ test "two chains in one pool behave like two lists" (steps: List<(Bool, Step)>) 
       :push_front(value) => if pool.vacancies > 0 {
         id = pool.acquire()
         pool.at(id) = value
-        pool.links.push_front(edit chain, id)
+        pool.links.push_front(edit chain, id, proof_only(Int(side) + 1))
         model.insert(0, value)
       }
       :push_back(value) => if pool.vacancies > 0 {
         id = pool.acquire()
         pool.at(id) = value
-        pool.links.push_back(edit chain, id)
+        pool.links.push_back(edit chain, id, proof_only(Int(side) + 1))
         model.push(value)
       }
       :remove(pick) => if not model.is_empty() {
@@ -34,8 +36,8 @@ test "two chains in one pool behave like two lists" (steps: List<(Bool, Step)>) 
 }
 
 test "a pool has an id for each of its records, and no others" {
-  pool = Pool<u8>.new(2, 7)
+  pool = Pool<u8>.new(2, 1, 7)
   expect pool.id_at(each(1, 2)) is some(id) and pool.at(id) == 7
   expect pool.id_at(each(3, 0xffff_ffff)) is none
-  expect Pool<u8>.new(0, 7).vacancies == 0
+  expect Pool<u8>.new(0, 1, 7).vacancies == 0
 }

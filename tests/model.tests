@@ -3,7 +3,7 @@
 
 import compactfit { AllocateError, Handle, Heap, Layout, Limits, SizeClass }
 import random
-import ../src/heap { Home, audit, bytes_left_to_copy, home_of }
+import ../src/heap { Home, are_same, audit, bytes_left_to_copy, home_of }
 
 const page_size = 48
 const class_sizes = [4, 11, 16, 24, 48]  // That's 12, 4, 3, 2 and 1 to a page.
@@ -63,7 +63,7 @@ fn Trial.allocate(edit self, size: Request) {
       error
     }
 
-    expect refusal == reason and @heap == before
+    expect refusal == reason and are_same(@heap, before)
     return
   }
 
