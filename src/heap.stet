@@ -189,16 +189,16 @@ pub fn Heap.allocate(edit self, size: Size) -> Handle fails AllocateError {
     none => @take_slot(page)
   }
 
-  id = @objects.acquire()
+  id = @objects.acquire(proof_only(class_index))
   serial = @objects.at(id).serial.on_allocate(slot.address, class_index)
   @objects.at(id) = Object { serial, place: Place.at(slot.address, size) }
   if is_large(size) { @large_sizes[u32(id)] = u32(size) }
-  @objects.links.push_front(edit @pages.at(slot.page).residents, id, proof_only(Int(slot.page)))
+  @objects.push_front(edit @pages.at(slot.page).residents, id, proof_only(Int(slot.page)))
 
   edit class = @classes[class_index]
   class.object_count += 1
   if @pages.at(page).residents.size == class.slots_per_page {
-    @pages.links.unlink(edit class.partial, page)
+    @pages.unlink(edit class.partial, page)
   }
 
   Handle { index: u32(id), serial }
@@ -236,7 +236,7 @@ pub fn Heap.free(edit self, handle: Handle) fails AccessError {
     @fill_hole(class_index, hole)
   } else {
     if was_full {
-      @pages.links.push_front(edit class.partial, hole.page, proof_only(partial_chain(class_index)))
+      @pages.push_front(edit class.partial, hole.page, proof_only(partial_chain(class_index)))
     }
 
     @release_slot(hole)
@@ -316,7 +316,7 @@ fn Heap.remove_object(edit self, id: Id<Object>) -> Slot {
   if @move_of(id) is some(move) { @finish_move(move) }
   hole = @slot_at(@objects.at(id).place.address())
   @objects.at(id).serial = @objects.at(id).serial.on_free()
-  @objects.links.unlink(edit @pages.at(hole.page).residents, id)
+  @objects.unlink(edit @pages.at(hole.page).residents, id)
   @objects.release(id)
   hole
 }
@@ -325,7 +325,7 @@ fn Heap.remove_object(edit self, id: Id<Object>) -> Slot {
 fn Heap.open_page(edit self, class_index: Size) fails AllocateError {
   edit class = @classes[class_index]
   page = if class.draining.first() is some(draining) {
-    @pages.links.unlink(edit class.draining, draining)
+    @pages.unlink(edit class.draining, draining)
     @draining_pages -= 1
     draining
   } else {
@@ -334,12 +334,12 @@ fn Heap.open_page(edit self, class_index: Size) fails AllocateError {
     }
 
     class.page_count += 1
-    vacant = @pages.acquire()
+    vacant = @pages.acquire(proof_only(class_index))
     @pages.at(vacant) = Page { class: u32(class_index) }
     vacant
   }
 
-  @pages.links.push_front(edit class.partial, page, proof_only(partial_chain(class_index)))
+  @pages.push_front(edit class.partial, page, proof_only(partial_chain(class_index)))
 }
 
 // Gives up a partly used page, if it has lost its last resident.
@@ -347,12 +347,8 @@ fn Heap.close_if_empty(edit self, page: Id<Page>) {
   if @pages.at(page).residents.size > 0 { return }
 
   edit class = @classes[@pages.at(page).class]
-  @pages.links.unlink(edit class.partial, page)
-  @pages.links.push_front(
-    edit class.draining,
-    page,
-    proof_only(draining_chain(@pages.at(page).class)),
-  )
+  @pages.unlink(edit class.partial, page)
+  @pages.push_front(edit class.draining, page, proof_only(draining_chain(@pages.at(page).class)))
   @draining_pages += 1
   @release_if_drained(page)
 }
@@ -361,7 +357,7 @@ fn Heap.release_if_drained(edit self, page: Id<Page>) {
   if @pages.at(page).residents.size > 0 or @pages.at(page).departures.size > 0 { return }
 
   edit class = @classes[@pages.at(page).class]
-  @pages.links.unlink(edit class.draining, page)
+  @pages.unlink(edit class.draining, page)
   @draining_pages -= 1
   class.page_count -= 1
   @pages.release(page)

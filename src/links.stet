@@ -43,9 +43,8 @@ pub type Links<T> {
   claim are_counted(@chains, @chain_of)
 
 pub fn Links.new(capacity: Capacity, chain_count: Size) -> Links<T> {
-  claim result.by_id.size == capacity + 1 and result.chains.size == chain_count + 1
-  claim every chain in result.chains { chain == Chain<T>.new() }
-  claim every number in result.chain_of { number == no_chain }
+  claim result.by_id.size == capacity + 1 and result.are_empty(chain_count)
+  claim every link in result.by_id { u32(link.next) == 0 }
 
   Links {
     by_id: touched_list(capacity + 1, Link<T> { previous: Id<T>(0), next: Id<T>(0) }),
@@ -116,6 +115,12 @@ pub inline fn Links.set_next(edit self, id: Id<T>, next: Id<T>) {
   claim @has_moved(old self, id, no_chain) and @chain_of == old @chain_of and @chains == old @chains
 
   @by_id[u32(id)].next = next
+}
+
+pub spec fn Links.are_empty(self, chain_count: Int) -> Bool {
+  @chains.size == chain_count + 1
+    and (every chain in @chains { chain == Chain<T>.new() })
+    and every number in @chain_of { number == no_chain }
 }
 
 pub spec fn Links.can_join(self, chain: Chain<T>, id: Id<T>, number: Int) -> Bool {

@@ -73,13 +73,13 @@ inline fn Heap.prefetch_next_mover(self, designated: Id<Page>) {
 
 // Copies the move's first slice, and leaves the rest pending.
 fn Heap.begin_move(edit self, move: Move) {
-  id = @moves.acquire()
+  id = @moves.acquire(proof_only(Int(@pages.at(@page_at(move.source)).class)))
   @moves.at(id) = move
   @queue_links.push_back(edit @queue, id, proof_only(queue_chain))
   @objects.at(move.object).place = Place.moving(u32(id))
 
   edit source = @pages.at(@page_at(move.source))
-  @moves.links.push_front(edit source.departures, id, proof_only(Int(@page_at(move.source))))
+  @moves.push_front(edit source.departures, id, proof_only(Int(@page_at(move.source))))
   @classes[source.class].pending_moves += 1
   @copy_slice(id)
 }
@@ -124,7 +124,7 @@ fn Heap.undo_move(edit self, id: Id<Move>) -> Slot {
 fn Heap.end_move(edit self, id: Id<Move>) -> Move {
   move = @moves.at(id)
   edit source = @pages.at(@page_at(move.source))
-  @moves.links.unlink(edit source.departures, id)
+  @moves.unlink(edit source.departures, id)
   @classes[source.class].pending_moves -= 1
 
   @objects.at(move.object).place = Place.at(move.source, move.size)
@@ -134,6 +134,6 @@ fn Heap.end_move(edit self, id: Id<Move>) -> Move {
 }
 
 fn Heap.change_residence(edit self, object: Id<Object>, from: Id<Page>, to: Id<Page>) {
-  @objects.links.unlink(edit @pages.at(from).residents, object)
-  @objects.links.push_back(edit @pages.at(to).residents, object, proof_only(Int(to)))
+  @objects.unlink(edit @pages.at(from).residents, object)
+  @objects.push_back(edit @pages.at(to).residents, object, proof_only(Int(to)))
 }

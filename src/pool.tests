@@ -10,21 +10,21 @@ test "two chains in one pool behave like two lists" (steps: List<(Bool, Step)>) 
     edit model = models[Int(side)]
     match step {
       :push_front(value) => if pool.vacancies > 0 {
-        id = pool.acquire()
+        id = pool.acquire(proof_only(0))
         pool.at(id) = value
-        pool.links.push_front(edit chain, id, proof_only(Int(side) + 1))
+        pool.push_front(edit chain, id, proof_only(Int(side) + 1))
         model.insert(0, value)
       }
       :push_back(value) => if pool.vacancies > 0 {
-        id = pool.acquire()
+        id = pool.acquire(proof_only(0))
         pool.at(id) = value
-        pool.links.push_back(edit chain, id, proof_only(Int(side) + 1))
+        pool.push_back(edit chain, id, proof_only(Int(side) + 1))
         model.push(value)
       }
       :remove(pick) => if not model.is_empty() {
         at = Int(pick) % model.size
         id = members(pool.links, chain)[at]
-        pool.links.unlink(edit chain, id)
+        pool.unlink(edit chain, id)
         pool.release(id)
         model.remove(at)
       }
