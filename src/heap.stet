@@ -8,14 +8,12 @@ part moves
 
 import ./layout { Layout, Tolerance }
 import ./links { Capacity, Chain, Id, Links }
+import ./memory { Memory }
 import ./place { Address, Place, is_large }
 import ./pool { Pool }
 import ./serial { Serial }
 import ./slots { FreeSlots }
 import ./touched { touched_list }
-
-// Memory that's filled with zeros is only mapped when it's first used, which would stall that call.
-const unwritten_byte: u8 = 0xa5
 
 pub type SliceSize = Int where it >= 1
 
@@ -115,7 +113,7 @@ type Class {
 pub type Heap {
   pub readonly layout: Layout,
   pub readonly slice_size: SliceSize,
-  memory: List<u8>,
+  memory: Memory,
   classes: List<Class>,
   pages: Pool<Page>,
   objects: Pool<Object>,
@@ -147,7 +145,7 @@ pub fn Heap.new(take layout: Layout, limits: Limits) -> Heap {
     tolerance: layout.classes[class].tolerance,
   })
 
-  memory = List.filled(limits.pages * layout.page_size, unwritten_byte)
+  memory = Memory.new(limits.pages, layout.page_size)
   max_moves = max_pending_moves(classes, limits)
   has_large = layout.classes.any(class => is_large(class.size))
   Heap {
@@ -210,8 +208,8 @@ pub fn Heap.allocate(edit self, size: Size) -> Handle fails AllocateError {
 pub fn Heap.free(edit self, handle: Handle) fails AccessError {
   claim terminates
   claim never allocates
-  claim Heap.copy_bytes.calls.size <= 1
-  claim before Heap.copy_bytes(size: size) { size <= old @slice_size }
+  claim Memory.copy_part.calls.size <= 1
+  claim before Memory.copy_part(size: size) { size <= old @slice_size }
   claim fails == not (old self).has(handle)
   claim if fails { identical(self, old self) }
   claim not @has(handle)
@@ -252,9 +250,9 @@ pub fn Heap.bytes(self, handle: Handle) -> [u8] fails AccessError {
   claim never allocates
 
   // This way the bytes are usually loaded while the record is, and not after it.
-  @memory.prefetch(handle.serial.likely_address())
+  @memory.bytes.prefetch(handle.serial.likely_address())
   Extent { address, size } = @extent(@find(handle) else fail :stale_handle)
-  @memory[address..address + size]
+  @memory.load(address, size)
 }
 
 // Overwrites part of an object, starting `offset` bytes into it.
@@ -262,14 +260,14 @@ pub fn Heap.write(edit self, handle: Handle, offset: Int, bytes: [u8]) fails Acc
   claim terminates
   claim never allocates
   claim if fails { identical(self, old self) }
-  claim Heap.store.calls.size <= 2
-  claim before Heap.store(bytes: stored) { stored.size <= bytes.size }
+  claim Memory.store.calls.size <= 2
+  claim before Memory.store(bytes: stored) { stored.size <= bytes.size }
 
   id = @find(handle) else fail :stale_handle
   place = @objects.at(id).place
   size = place.size() else return @write_large_or_moving(id, offset, bytes)
   if not 0 <= offset <= Int(size) - bytes.size { fail :out_of_bounds }
-  @store(place.address() + offset, bytes)
+  @memory.store(place.address(), offset, bytes)
 }
 
 pub fn Heap.usage(self, class: Size) -> Usage {
@@ -307,7 +305,7 @@ fn Heap.write_large_or_moving(edit self, id: Id<Object>, offset: Int, bytes: [u8
     fails AccessError {
   Extent { address, size } = @extent(id)
   if not 0 <= offset <= size - bytes.size { fail :out_of_bounds }
-  @store(address + offset, bytes)
+  @memory.store(address, offset, bytes)
   if @move_of(id) is some(move) { @mirror_write(move, offset, bytes) }
 }
 
@@ -335,7 +333,8 @@ fn Heap.open_page(edit self, class_index: Size) fails AllocateError {
 
     class.page_count += 1
     vacant = @pages.acquire(proof_only(class_index))
-    @pages.at(vacant) = Page { class: u32(class_index) }
+    free_slots = @memory.format(u32(vacant), class.slot_size, class.slots_per_page)
+    @pages.at(vacant) = Page { class: u32(class_index), free_slots }
     vacant
   }
 
@@ -364,26 +363,16 @@ fn Heap.release_if_drained(edit self, page: Id<Page>) {
 }
 
 fn Heap.take_slot(edit self, id: Id<Page>) -> Slot {
-  start = @page_start(id)
   edit page = @pages.at(id)
-  offset = page.free_slots.pop(@memory[start..], @classes[page.class].slot_size)
-  Slot { page: id, address: start + offset }
+  address = @memory.take_slot(edit page.free_slots, u32(id), @classes[page.class].slot_size)
+  Slot { page: id, address }
 }
 
 fn Heap.release_slot(edit self, slot: Slot) {
-  start = @page_start(slot.page)
-  @pages.at(slot.page).free_slots.push(edit @memory[start..], u32(slot.address - start))
+  @memory.release_slot(edit @pages.at(slot.page).free_slots, u32(slot.page), slot.address)
 }
 
-fn Heap.store(edit self, address: Int, bytes: [u8]) {
-  @memory[address..address + bytes.size].copy_from(bytes)
-}
-
-fn Heap.page_start(self, page: Id<Page>) -> Int { (Int(page) - 1) * @layout.page_size }
-
-fn Heap.page_at(self, address: Address) -> Id<Page> {
-  Id<Page>(u32(address / @layout.page_size + 1))
-}
+fn Heap.page_at(self, address: Address) -> Id<Page> { Id<Page>(@memory.page_at(address)) }
 
 fn Heap.slot_at(self, address: Address) -> Slot { Slot { page: @page_at(address), address } }
 

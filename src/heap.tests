@@ -13,13 +13,15 @@ pub fn bytes_left_to_copy(heap: Heap, handle: Handle) -> Int {
   heap.moves.at(move).size - heap.moves.at(move).copied
 }
 
+fn Heap.page_start(self, page: Id<Page>) -> Int { (Int(page) - 1) * @layout.page_size }
+
 fn Heap.home(self, id: Id<Object>) -> Slot {
   @slot_at(if @move_of(id) is some(move) { @moves.at(move).target } else { @extent(id).address })
 }
 
 // Compares all the fields that a call can change.
 pub fn are_same(a: Heap, b: Heap) -> Bool {
-  a.memory == b.memory
+  a.memory.bytes == b.memory.bytes
     and a.classes == b.classes
     and a.large_sizes == b.large_sizes
     and a.queue == b.queue
@@ -64,7 +66,7 @@ fn audit_page(heap: Heap, id: Id<Page>) {
   var offsets = taken.map(slot => slot.address - heap.page_start(id))
   var free_slots = copy page.free_slots
   for _ in taken.size..class.slots_per_page {
-    offsets.push(free_slots.pop(heap.memory[heap.page_start(id)..], class.slot_size))
+    offsets.push(free_slots.pop(heap.memory.bytes[heap.page_start(id)..], class.slot_size))
   }
 
   expect offsets.sorted() == List.filled_by(class.slots_per_page, slot => slot * class.slot_size)

@@ -17,8 +17,8 @@ type Move { object: Id<Object>, size: u32, source: Address, target: Address, cop
 pub fn Heap.step(edit self) {
   claim terminates
   claim never allocates
-  claim Heap.copy_bytes.calls.size <= 1
-  claim before Heap.copy_bytes(size: size) { size <= old @slice_size }
+  claim Memory.copy_part.calls.size <= 1
+  claim before Memory.copy_part(size: size) { size <= old @slice_size }
 
   move = @queue.first() else return
   @copy_slice(move)
@@ -53,7 +53,7 @@ inline fn Heap.fill_hole(edit self, class_index: Size, hole: Slot) {
   Extent { address, size } = @extent(mover)
   if size <= @slice_size {
     // An object this small has never been left moving, so its slot is in the designated page.
-    @copy_bytes(address, hole.address, size)
+    @memory.copy_part(address, hole.address, 0, size)
     @release_slot(Slot { page: designated, address })
     @objects.at(mover).place = Place.at(hole.address, size)
   } else {
@@ -67,7 +67,7 @@ inline fn Heap.fill_hole(edit self, class_index: Size, hole: Slot) {
 // A designated page gives up its residents in order, so each move can load what the next two need.
 inline fn Heap.prefetch_next_mover(self, designated: Id<Page>) {
   next = @pages.at(designated).residents.first() else return
-  @memory.prefetch(@objects.at(next).place.address())
+  @memory.bytes.prefetch(@objects.at(next).place.address())
   @objects.prefetch_after(next)
 }
 
@@ -87,18 +87,15 @@ fn Heap.begin_move(edit self, move: Move) {
 fn Heap.copy_slice(edit self, id: Id<Move>) {
   move = @moves.at(id)
   size = min(Int(move.size - move.copied), @slice_size)
-  @copy_bytes(move.source + move.copied, move.target + move.copied, size)
+  @memory.copy_part(move.source, move.target, move.copied, size)
   @moves.at(id).copied += u32(size)
 }
-
-// Every move copies through here, so that the claims of `free` and `step` can limit it.
-fn Heap.copy_bytes(edit self, from: Int, to: Int, size: Int) { @memory.copy_items(from, to, size) }
 
 // Repeats a write in the part of the target that has been copied, which no later slice will cover.
 fn Heap.mirror_write(edit self, id: Id<Move>, offset: Int, bytes: [u8]) {
   move = @moves.at(id)
   if offset < move.copied {
-    @store(move.target + offset, bytes.first_items(move.copied - offset))
+    @memory.store(move.target, offset, bytes.first_items(move.copied - offset))
   }
 }
 

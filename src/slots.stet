@@ -2,7 +2,7 @@
 // ends at the part of the page that has never been used. So a page needs no formatting when it
 // joins a class, however many slots it has.
 
-pub type FreeSlots { first: u32, unused_from: u32 }
+pub type FreeSlots { pub readonly first: u32, pub readonly unused_from: u32 }
 
 pub fn FreeSlots.new() -> FreeSlots { FreeSlots { first: 0, unused_from: 0 } }
 
