@@ -4,23 +4,26 @@
 pub data Home { page: Int, offset: Int }
 
 pub fn home_of(heap: Heap, handle: Handle) -> Home {
-  slot = heap.home(heap.find(handle) else panic("the object is missing"))
-  Home { page: Int(slot.page), offset: slot.address - heap.page_start(slot.page) }
+  slot = heap.state.home(heap.state.find(handle) else panic("the object is missing"))
+  Home { page: Int(slot.page), offset: slot.address - heap.state.page_start(slot.page) }
 }
 
 pub fn bytes_left_to_copy(heap: Heap, handle: Handle) -> Int {
-  move = heap.move_of(heap.find(handle) else panic("the object is missing")) else return 0
-  heap.moves.at(move).size - heap.moves.at(move).copied
+  move =
+    heap.state.move_of(heap.state.find(handle) else panic("the object is missing")) else return 0
+  heap.state.moves.at(move).size - heap.state.moves.at(move).copied
 }
 
-fn Heap.page_start(self, page: Id<Page>) -> Int { (Int(page) - 1) * @layout.page_size }
+fn State.page_start(self, page: Id<Page>) -> Int { (Int(page) - 1) * @memory.page_size }
 
-fn Heap.home(self, id: Id<Object>) -> Slot {
+fn State.home(self, id: Id<Object>) -> Slot {
   @slot_at(if @move_of(id) is some(move) { @moves.at(move).target } else { @extent(id).address })
 }
 
 // Compares all the fields that a call can change.
-pub fn are_same(a: Heap, b: Heap) -> Bool {
+pub fn are_same(heap: Heap, other: Heap) -> Bool {
+  a = heap.state
+  b = other.state
   a.memory.bytes == b.memory.bytes
     and a.classes == b.classes
     and a.large_sizes == b.large_sizes
@@ -34,39 +37,41 @@ pub fn are_same(a: Heap, b: Heap) -> Bool {
 
 // Recounts all that a heap keeps track of.
 pub fn audit(heap: Heap) {
-  pages = pool.in_use(heap.pages)
-  for page in pages { audit_page(heap, page) }
-  expect pages.sum(id => Int(heap.pages.at(id).residents.size)) == pool.in_use(heap.objects).size
+  state = heap.state
+  pages = pool.in_use(state.pages)
+  for page in pages { audit_page(state, page) }
+  expect pages.sum(id => Int(state.pages.at(id).residents.size)) == pool.in_use(state.objects).size
 
-  moves = pool.in_use(heap.moves)
-  queued = pool.members(heap.queue_links, heap.queue).map(move => heap.moves.at(move).object)
+  moves = pool.in_use(state.moves)
+  queued = pool.members(state.queue_links, state.queue).map(move => state.moves.at(move).object)
   expect queued.size == moves.size
-  expect Set.of(queued.filter_map(object => heap.move_of(object))) == Set.of(moves)
+  expect Set.of(queued.filter_map(object => state.move_of(object))) == Set.of(moves)
 
-  for index, class in heap.classes {
-    owned = pages.filter(id => heap.pages.at(id).class == index)
-    partial = owned.filter(id => 0 < heap.pages.at(id).residents.size < class.slots_per_page)
-    draining = owned.filter(id => heap.pages.at(id).residents.size == 0)
+  for index, class in state.classes {
+    owned = pages.filter(id => state.pages.at(id).class == index)
+    partial = owned.filter(id => 0 < state.pages.at(id).residents.size < class.slots_per_page)
+    draining = owned.filter(id => state.pages.at(id).residents.size == 0)
     expect class.page_count == owned.size
-    expect class.pending_moves == owned.sum(id => Int(heap.pages.at(id).departures.size))
-    expect Set.of(pool.members(heap.pages.links, class.draining)) == Set.of(draining)
-    expect Set.of(pool.members(heap.pages.links, class.partial)) == Set.of(partial)
+    expect class.pending_moves == owned.sum(id => Int(state.pages.at(id).departures.size))
+    expect Set.of(pool.members(state.pages.links, class.draining)) == Set.of(draining)
+    expect Set.of(pool.members(state.pages.links, class.partial)) == Set.of(partial)
   }
 }
 
 // Each of a page's slots has exactly one use.
-fn audit_page(heap: Heap, id: Id<Page>) {
-  page = heap.pages.at(id)
-  class = heap.classes[page.class]
-  homes = pool.members(heap.objects.links, page.residents).map(object => heap.home(object))
-  leavers = pool.members(heap.moves.links, page.departures).map(move => heap.moves.at(move).object)
-  taken = homes + leavers.map(object => heap.slot_at(heap.extent(object).address))
+fn audit_page(state: State, id: Id<Page>) {
+  page = state.pages.at(id)
+  class = state.classes[page.class]
+  homes = pool.members(state.objects.links, page.residents).map(object => state.home(object))
+  leavers =
+    pool.members(state.moves.links, page.departures).map(move => state.moves.at(move).object)
+  taken = homes + leavers.map(object => state.slot_at(state.extent(object).address))
   expect not taken.is_empty() and taken.all(slot => slot.page == id)
 
-  var offsets = taken.map(slot => slot.address - heap.page_start(id))
+  var offsets = taken.map(slot => slot.address - state.page_start(id))
   var free_slots = copy page.free_slots
   for _ in taken.size..class.slots_per_page {
-    offsets.push(free_slots.pop(heap.memory.bytes[heap.page_start(id)..], class.slot_size))
+    offsets.push(free_slots.pop(state.memory.bytes[state.page_start(id)..], class.slot_size))
   }
 
   expect offsets.sorted() == List.filled_by(class.slots_per_page, slot => slot * class.slot_size)
@@ -75,7 +80,7 @@ fn audit_page(heap: Heap, id: Id<Page>) {
 test "a record that has held billions of objects still tells them apart" {
   classes = [layout.SizeClass { size: 8 }, layout.SizeClass { size: 16 }]
   var heap = Heap.new(Layout.new(64, classes), Limits { pages: 1, objects: 1, slice_size: 16 })
-  heap.objects.at(Id<Object>(1)).serial = Serial((1 << 63) - (3 << 32))
+  heap.state.objects.at(Id<Object>(1)).serial = Serial((1 << 63) - (3 << 32))
 
   var freed = List<Handle>()
   for round in 0..100 {
@@ -93,6 +98,10 @@ test "a handle that's made up from a vacant record's own number reaches nothing"
   var heap = Heap.new(Layout.new(64, classes), Limits { pages: 1, objects: 1, slice_size: 16 })
   handle = heap.allocate(8)
   heap.free(handle)
-  forged = Handle { index: handle.index, serial: heap.objects.at(Id<Object>(handle.index)).serial }
+  forged = Handle {
+    index: handle.index,
+    serial: heap.state.objects.at(Id<Object>(handle.index)).serial,
+  }
+
   expect heap.free(forged) fails :stale_handle
 }

@@ -13,20 +13,11 @@ part of heap
 // The first `copied` bytes of the target are the same as the object's.
 type Move { object: Id<Object>, size: u32, source: Address, target: Address, copied: u32 = 0 }
 
-// Copies one slice of the oldest pending move, if there is one.
-pub fn Heap.step(edit self) {
-  claim terminates
-  claim never allocates
-  claim Memory.copy_part.calls.size <= 1
-  claim before Memory.copy_part(size: size) { size <= old @slice_size }
-
+inline fn State.step(edit self) {
   move = @queue.first() else return
   @copy_slice(move)
   if @moves.at(move).copied == @moves.at(move).size { @finish_move(move) }
 }
-
-// The number of moves, in all classes, that are waiting for more calls of `step`.
-pub fn Heap.pending_moves(self) -> Size { @queue.size }
 
 // Only an object that's larger than a slice can be left pending, and then it holds two slots.
 fn max_pending_moves(classes: [Class], limits: Limits) -> Capacity {
@@ -34,12 +25,12 @@ fn max_pending_moves(classes: [Class], limits: Limits) -> Capacity {
   min(limits.objects, limits.pages * Int(smallest.slots_per_page) / 2)
 }
 
-inline fn Heap.move_of(self, object: Id<Object>) -> Id<Move>? {
+inline fn State.move_of(self, object: Id<Object>) -> Id<Move>? {
   Id<Move>(try @objects.at(object).place.move_number())
 }
 
 // Moves one object from the class's designated page, so that the hole's page stays full.
-inline fn Heap.fill_hole(edit self, class_index: Size, hole: Slot) {
+inline fn State.fill_hole(edit self, class_index: Size, hole: Slot) {
   edit class = @classes[class_index]
   designated = class.partial.last() else panic("a class at its tolerance has a partly used page")
   class.moves_begun += 1
@@ -65,14 +56,14 @@ inline fn Heap.fill_hole(edit self, class_index: Size, hole: Slot) {
 }
 
 // A designated page gives up its residents in order, so each move can load what the next two need.
-inline fn Heap.prefetch_next_mover(self, designated: Id<Page>) {
+inline fn State.prefetch_next_mover(self, designated: Id<Page>) {
   next = @pages.at(designated).residents.first() else return
   @memory.bytes.prefetch(@objects.at(next).place.address())
   @objects.prefetch_after(next)
 }
 
 // Copies the move's first slice, and leaves the rest pending.
-fn Heap.begin_move(edit self, move: Move) {
+fn State.begin_move(edit self, move: Move) {
   id = @moves.acquire(proof_only(Int(@pages.at(@page_at(move.source)).class)))
   @moves.at(id) = move
   @queue_links.push_back(edit @queue, id, proof_only(queue_chain))
@@ -84,7 +75,7 @@ fn Heap.begin_move(edit self, move: Move) {
   @copy_slice(id)
 }
 
-fn Heap.copy_slice(edit self, id: Id<Move>) {
+fn State.copy_slice(edit self, id: Id<Move>) {
   move = @moves.at(id)
   size = min(Int(move.size - move.copied), @slice_size)
   @memory.copy_part(move.source, move.target, move.copied, size)
@@ -92,7 +83,7 @@ fn Heap.copy_slice(edit self, id: Id<Move>) {
 }
 
 // Repeats a write in the part of the target that has been copied, which no later slice will cover.
-fn Heap.mirror_write(edit self, id: Id<Move>, offset: Int, bytes: [u8]) {
+fn State.mirror_write(edit self, id: Id<Move>, offset: Int, bytes: [u8]) {
   move = @moves.at(id)
   if offset < move.copied {
     @memory.store(move.target, offset, bytes.first_items(move.copied - offset))
@@ -100,7 +91,7 @@ fn Heap.mirror_write(edit self, id: Id<Move>, offset: Int, bytes: [u8]) {
 }
 
 // Leaves the object in its target slot, whether or not all of its bytes have got there.
-fn Heap.finish_move(edit self, id: Id<Move>) {
+fn State.finish_move(edit self, id: Id<Move>) {
   move = @end_move(id)
   source = @slot_at(move.source)
   @release_slot(source)
@@ -109,7 +100,7 @@ fn Heap.finish_move(edit self, id: Id<Move>) {
 }
 
 // Leaves the object in its source slot, and returns the hole that it was to fill.
-fn Heap.undo_move(edit self, id: Id<Move>) -> Slot {
+fn State.undo_move(edit self, id: Id<Move>) -> Slot {
   move = @end_move(id)
   hole = @slot_at(move.target)
   @change_residence(move.object, hole.page, @page_at(move.source))
@@ -118,7 +109,7 @@ fn Heap.undo_move(edit self, id: Id<Move>) -> Slot {
 
 // Removes a move from the heap's records, and gives the object its source's address again. The
 // caller decides what becomes of its two slots.
-fn Heap.end_move(edit self, id: Id<Move>) -> Move {
+fn State.end_move(edit self, id: Id<Move>) -> Move {
   move = @moves.at(id)
   edit source = @pages.at(@page_at(move.source))
   @moves.unlink(edit source.departures, id)
@@ -130,7 +121,7 @@ fn Heap.end_move(edit self, id: Id<Move>) -> Move {
   move
 }
 
-fn Heap.change_residence(edit self, object: Id<Object>, from: Id<Page>, to: Id<Page>) {
+fn State.change_residence(edit self, object: Id<Object>, from: Id<Page>, to: Id<Page>) {
   @objects.unlink(edit @pages.at(from).residents, object)
   @objects.push_back(edit @pages.at(to).residents, object, proof_only(Int(to)))
 }

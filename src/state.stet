@@ -1,0 +1,228 @@
+// The heap's records of its objects, pages and classes, and how a call changes them.
+//
+// A handle names an object's record, which says where its bytes are. Each page chains its objects,
+// and each class chains its partly used pages, so no call has to search for anything. Only `new`
+// may have a loop, since that's what puts a ceiling on the work of the others.
+
+part of heap
+
+type Slot { page: Id<Page>, address: Address }
+type Extent { address: Address, size: u32 }
+
+// Every read and write waits for one of these, so it's kept small.
+type Object { serial: Serial, place: Place }
+
+type Page {
+  class: u32,
+  residents: Chain<Object> = Chain.new(),
+  // The pending moves whose source slots are here.
+  departures: Chain<Move> = Chain.new(),
+  free_slots: FreeSlots = FreeSlots.new(),
+}
+
+type Class {
+  slot_size: u32,
+  slots_per_page: u32,
+  tolerance: Tolerance,
+  // A page joins the front of this chain when it stops being full, and new objects go there. The
+  // page at the back has had the longest to empty, so it's designated to fill holes.
+  partial: Chain<Page> = Chain.new(),
+  // Pages that have departures and no residents.
+  draining: Chain<Page> = Chain.new(),
+  object_count: u32 = 0,
+  page_count: u32 = 0,
+  pending_moves: u32 = 0,
+  moves_begun: Int = 0,
+}
+
+// This is apart from the Heap, whose claims have to hold whenever it's passed to a helper.
+type State {
+  slice_size: SliceSize,
+  memory: Memory,
+  classes: List<Class>,
+  pages: Pool<Page>,
+  objects: Pool<Object>,
+  // The sizes that don't fit in a Place, by their objects' ids. It's empty if no class is that
+  // large.
+  large_sizes: List<u32>,
+  moves: Pool<Move>,
+  // The pending moves, oldest first. Their pool's own links are for their pages' departures.
+  queue: Chain<Move> = Chain.new(),
+  queue_links: Links<Move>,
+  draining_pages: u32 = 0,
+}
+
+// The numbers of the chains. A page's residents and its departures have the page's own number.
+spec fn partial_chain(class: Int) -> Int { 2 * class + 1 }
+
+spec fn draining_chain(class: Int) -> Int { 2 * class + 2 }
+
+const queue_chain = 1
+
+fn State.new(layout: Layout, limits: Limits) -> State {
+  classes = List.filled_by(layout.classes.size, class => Class {
+    slot_size: u32(layout.classes[class].size),
+    slots_per_page: u32(layout.objects_per_page(class)),
+    tolerance: layout.classes[class].tolerance,
+  })
+
+  max_moves = max_pending_moves(classes, limits)
+  has_large = layout.classes.any(class => is_large(class.size))
+  no_object = Object { serial: Serial(0), place: Place.at(0, 0) }
+  no_move = Move { object: Id<Object>(0), size: 0, source: 0, target: 0 }
+  State {
+    slice_size: limits.slice_size,
+    memory: Memory.new(limits.pages, layout.page_size),
+    classes,
+    pages: Pool.new(limits.pages, 2 * classes.size, Page { class: 0 }),
+    objects: Pool.new(limits.objects, limits.pages, no_object),
+    large_sizes: touched_list(if has_large { limits.objects + 1 } else { 0 }, u32(0)),
+    moves: Pool.new(max_moves, limits.pages, no_move),
+    queue_links: Links.new(max_moves, 1),
+  }
+}
+
+inline fn State.allocate(edit self, class_index: Size, size: Size) -> Handle fails AllocateError {
+  if @objects.vacancies == 0 { fail :too_many_objects }
+  if @classes[class_index].partial.size == 0 { @open_page(class_index) }
+
+  page = @classes[class_index].partial.first() else panic("the class has a page with room")
+  slot = match @pages.at(page).departures.first() {
+    some(move) => @undo_move(move)
+    none => @take_slot(page)
+  }
+
+  handle = @add_object(class_index, size, slot)
+  edit class = @classes[class_index]
+  if @pages.at(page).residents.size == class.slots_per_page {
+    @pages.unlink(edit class.partial, page)
+  }
+
+  handle
+}
+
+inline fn State.free(edit self, id: Id<Object>, serial: Serial) {
+  if @move_of(id) is some(move) { @finish_move(move) }
+  hole = @slot_at(@objects.at(id).place.address())
+
+  // The handle is here long before the record, so the choice below needn't wait for the record.
+  class_index = serial.class() else @pages.at(hole.page).class
+  @remove_object(class_index, id, hole.page)
+
+  edit class = @classes[class_index]
+  was_full = @pages.at(hole.page).residents.size + 1 == class.slots_per_page
+  if was_full and class.partial.size >= class.tolerance {
+    @fill_hole(class_index, hole)
+  } else {
+    if was_full {
+      @pages.push_front(edit class.partial, hole.page, proof_only(partial_chain(class_index)))
+    }
+
+    @release_slot(hole)
+    @close_if_empty(hole.page)
+  }
+}
+
+inline fn State.write(edit self, id: Id<Object>, offset: Int, bytes: [u8]) fails AccessError {
+  place = @objects.at(id).place
+  size = place.size() else return @write_large_or_moving(id, offset, bytes)
+  if not 0 <= offset <= Int(size) - bytes.size { fail :out_of_bounds }
+  @memory.store(place.address(), offset, bytes)
+}
+
+fn State.find(self, handle: Handle) -> Id<Object>? {
+  id = try @objects.id_at(handle.index)
+  if @objects.at(id).serial == handle.serial and handle.serial.is_in_use() { id } else { none }
+}
+
+// A moving object's bytes are in its source slot.
+inline fn State.extent(self, id: Id<Object>) -> Extent {
+  place = @objects.at(id).place
+  if place.size() is some(size) { return Extent { address: place.address(), size } }
+
+  move = @move_of(id) else return Extent { address: place.address(), size: @large_sizes[u32(id)] }
+  Extent { address: @moves.at(move).source, size: @moves.at(move).size }
+}
+
+fn State.write_large_or_moving(edit self, id: Id<Object>, offset: Int, bytes: [u8])
+    fails AccessError {
+  Extent { address, size } = @extent(id)
+  if not 0 <= offset <= size - bytes.size { fail :out_of_bounds }
+  @memory.store(address, offset, bytes)
+  if @move_of(id) is some(move) { @mirror_write(move, offset, bytes) }
+}
+
+inline fn State.add_object(edit self, class_index: Size, size: Size, slot: Slot) -> Handle {
+  id = @objects.acquire(proof_only(class_index))
+  serial = @objects.at(id).serial.on_allocate(slot.address, class_index)
+  @objects.at(id) = Object { serial, place: Place.at(slot.address, size) }
+  if is_large(size) { @large_sizes[u32(id)] = u32(size) }
+  @objects.push_front(edit @pages.at(slot.page).residents, id, proof_only(Int(slot.page)))
+  @classes[class_index].object_count += 1
+  Handle { index: u32(id), serial }
+}
+
+// The object's slot becomes a hole, which the caller has to fill or release.
+inline fn State.remove_object(edit self, class_index: Size, id: Id<Object>, page: Id<Page>) {
+  @objects.at(id).serial = @objects.at(id).serial.on_free()
+  @objects.unlink(edit @pages.at(page).residents, id)
+  @objects.release(id)
+  @classes[class_index].object_count -= 1
+}
+
+// Adds a page with no residents to a class's partly used ones.
+fn State.open_page(edit self, class_index: Size) fails AllocateError {
+  edit class = @classes[class_index]
+  page = if class.draining.first() is some(draining) {
+    @pages.unlink(edit class.draining, draining)
+    @draining_pages -= 1
+    draining
+  } else {
+    if @pages.vacancies == 0 {
+      fail if @draining_pages > 0 { :pages_draining } else { :out_of_pages }
+    }
+
+    class.page_count += 1
+    vacant = @pages.acquire(proof_only(class_index))
+    free_slots = @memory.format(u32(vacant), class.slot_size, class.slots_per_page)
+    @pages.at(vacant) = Page { class: u32(class_index), free_slots }
+    vacant
+  }
+
+  @pages.push_front(edit class.partial, page, proof_only(partial_chain(class_index)))
+}
+
+// Gives up a partly used page, if it has lost its last resident.
+fn State.close_if_empty(edit self, page: Id<Page>) {
+  if @pages.at(page).residents.size > 0 { return }
+
+  edit class = @classes[@pages.at(page).class]
+  @pages.unlink(edit class.partial, page)
+  @pages.push_front(edit class.draining, page, proof_only(draining_chain(@pages.at(page).class)))
+  @draining_pages += 1
+  @release_if_drained(page)
+}
+
+fn State.release_if_drained(edit self, page: Id<Page>) {
+  if @pages.at(page).residents.size > 0 or @pages.at(page).departures.size > 0 { return }
+
+  edit class = @classes[@pages.at(page).class]
+  @pages.unlink(edit class.draining, page)
+  @draining_pages -= 1
+  class.page_count -= 1
+  @pages.release(page)
+}
+
+fn State.take_slot(edit self, id: Id<Page>) -> Slot {
+  edit page = @pages.at(id)
+  address = @memory.take_slot(edit page.free_slots, u32(id), @classes[page.class].slot_size)
+  Slot { page: id, address }
+}
+
+fn State.release_slot(edit self, slot: Slot) {
+  @memory.release_slot(edit @pages.at(slot.page).free_slots, u32(slot.page), slot.address)
+}
+
+fn State.page_at(self, address: Address) -> Id<Page> { Id<Page>(@memory.page_at(address)) }
+
+fn State.slot_at(self, address: Address) -> Slot { Slot { page: @page_at(address), address } }
