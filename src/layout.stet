@@ -32,22 +32,67 @@ pub type Layout {
   class_by_granules: List<u32>,
 }
   claim every class in @classes { class.size <= @page_size }
+  claim 1 <= @classes.size <= 1 << 32 and are_ascending(@classes)
+  claim is_table_of(@class_by_granules, @classes, @granule_bits)
+
+spec fn are_ascending(classes: [SizeClass]) -> Bool {
+  opaque
+
+  every index, class in classes {
+    every earlier in 0..index { classes[earlier].size < class.size }
+  }
+}
+
+// The table ends at the largest class, and has the right class for each whole number of granules.
+spec fn is_table_of(table: [u32], classes: [SizeClass], granule_bits: Int) -> Bool {
+  opaque
+
+  0 <= granule_bits < 32
+    and (every class in classes { class.size % (1 << granule_bits) == 0 })
+    and table.size
+      == (if classes.last() is some(last) { (last.size >> granule_bits) + 1 } else { 0 })
+    and every granules, class in table {
+      class < classes.size
+        and granules <= classes[class].size >> granule_bits
+        and (class == 0 or granules > classes[class - 1].size >> granule_bits)
+    }
+}
 
 // The classes go from smallest to largest, and other calls name one by its position in this list.
 pub fn Layout.new(page_size: ByteSize, classes: [SizeClass]) -> Layout fails LayoutError {
+  claim succeeds
+    == (classes.size > 0
+      and are_ascending(classes)
+      and every class in classes { class.size <= page_size })
+  claim if succeeds { result.page_size == page_size and result.classes == classes }
+
   if classes.is_empty() { fail :no_classes }
   for index, class in classes {
+    invariant are_ascending(classes[..index])
+    invariant index == 0 or classes[index - 1].size >= index
+
     if class.size > page_size { fail :larger_than_page(index) }
     if index > 0 and class.size <= classes[index - 1].size { fail :not_ascending(index) }
   }
 
   var granule_bits = 31
-  for class in classes {
+  for index, class in classes {
+    invariant 0 <= granule_bits < 32
+    invariant every earlier in classes[..index] {
+      granule_bits <= u32(earlier.size).trailing_zeros()
+    }
+
     granule_bits = min(granule_bits, u32(class.size).trailing_zeros())
+  }
+
+  prove every class in classes { class.size % (1 << granule_bits) == 0 } by {
+    trailing_zeros_divide(u32(class.size), granule_bits)
   }
 
   var class_by_granules = List<u32>()
   for index, class in classes {
+    invariant is_table_of(class_by_granules, classes[..index], granule_bits)
+
     class_by_granules.grow_to((class.size >> granule_bits) + 1, u32(index))
   }
 
@@ -56,8 +101,25 @@ pub fn Layout.new(page_size: ByteSize, classes: [SizeClass]) -> Layout fails Lay
 
 // Returns the smallest class that holds an object of this size, or none if it's too large for all.
 pub fn Layout.class_of(self, size: Size) -> Size? {
+  claim never panics
+  claim (result is none) == (size > @classes[@classes.size - 1].size)
+  claim if result is some(class) { @is_class_of(size, class) }
+
+  prove every class in @classes {
+    (size <= class.size) == (((size - 1) >> @granule_bits) + 1 <= class.size >> @granule_bits)
+  } by {
+    granules_compare(size, class.size, @granule_bits)
+  }
+
   granules = ((size - 1) >> @granule_bits) + 1
   Size(try @class_by_granules.get(granules))
+}
+
+// An object of this size fits in the class, and not in the one before it.
+pub spec fn Layout.is_class_of(self, size: Int, class: Int) -> Bool {
+  0 <= class < @classes.size
+    and size <= @classes[class].size
+    and (class == 0 or size > @classes[class - 1].size)
 }
 
 pub fn Layout.objects_per_page(self, class: Size) -> Size {
@@ -116,4 +178,16 @@ proof fn fewest_objects(fills: [Size], per_page: Size) {
   claim fills.sum() >= partial + (fills.size - partial) * per_page
 
   if fills.size > 0 { fewest_objects(fills[..fills.size - 1], per_page) }
+}
+
+proof fn trailing_zeros_divide(size: u32, bits: Int) {
+  require 0 <= bits < 32 and bits <= size.trailing_zeros()
+
+  claim size % (1 << bits) == 0 by { cases bits }
+}
+
+proof fn granules_compare(size: Size, limit: ByteSize, bits: Int) {
+  require 0 <= bits < 32 and limit % (1 << bits) == 0
+
+  claim (size <= limit) == (((size - 1) >> bits) + 1 <= limit >> bits) by { cases bits }
 }
