@@ -1,12 +1,12 @@
 // The calls that users make, and what each one promises.
 
-part state, moves
+part state, moves, proofs/sound
 
 import ./layout { Layout, Tolerance }
-import ./links { Capacity, Chain, Id, Links }
-import ./memory { Memory }
+import ./links { Capacity, Chain, Id, Links, no_chain }
+import ./memory { Memory, no_page, overwritten }
 import ./place { Address, Place, is_large }
-import ./pool { Pool }
+import ./pool { Pool, vacant }
 import ./serial { Serial }
 import ./slots { FreeSlots }
 import ./touched { touched_list }

@@ -36,19 +36,16 @@ inline fn State.fill_hole(edit self, class_index: Size, hole: Slot) {
   class.moves_begun += 1
 
   mover = @pages.at(designated).residents.first() else panic("a partly used page has a resident")
-  @change_residence(mover, designated, hole.page)
 
   // If it's still on its way to the designated page, it starts again and goes straight to the hole.
-  if @move_of(mover) is some(earlier) { @release_slot(@slot_at(@end_move(earlier).target)) }
+  if @move_of(mover) is some(earlier) { @release_slot(@undo_move(earlier)) }
 
   Extent { address, size } = @extent(mover)
   if size <= @slice_size {
     // An object this small has never been left moving, so its slot is in the designated page.
-    @memory.copy_part(address, hole.address, 0, size)
-    @release_slot(Slot { page: designated, address })
-    @objects.at(mover).place = Place.at(hole.address, size)
+    @move_at_once(mover, size, Slot { page: designated, address }, hole)
   } else {
-    @begin_move(Move { object: mover, size, source: address, target: hole.address })
+    @begin_move(mover, size, @slot_at(address), hole)
   }
 
   @prefetch_next_mover(designated)
@@ -62,20 +59,53 @@ inline fn State.prefetch_next_mover(self, designated: Id<Page>) {
   @objects.prefetch_after(next)
 }
 
-// Copies the move's first slice, and leaves the rest pending.
-fn State.begin_move(edit self, move: Move) {
-  id = @moves.acquire(proof_only(Int(@pages.at(@page_at(move.source)).class)))
-  @moves.at(id) = move
-  @queue_links.push_back(edit @queue, id, proof_only(queue_chain))
-  @objects.at(move.object).place = Place.moving(u32(id))
+inline fn State.move_at_once(edit self, object: Id<Object>, size: u32, source: Slot, target: Slot) {
+  proved require @is_sound() and @can_move(object, size, source, target)
+  claim never panics
+  claim @follows(old self) and @homes == (old @homes).with_item_at(Int(object), target.address)
+  claim @tallies()
+    == (old self).tallies()
+      .add_residents(Int(source.page), -1)
+      .add_residents(Int(target.page), 1)
+      .add_taken(Int(source.page), -1)
 
-  edit source = @pages.at(@page_at(move.source))
-  @moves.push_front(edit source.departures, id, proof_only(Int(@page_at(move.source))))
-  @classes[source.class].pending_moves += 1
+  @change_home(object, source.page, target)
+  @memory.copy_part(source.address, target.address, 0, size)
+  @objects.at(object).place = Place.at(target.address, size)
+  @holders = proof_only(@holders.with_item_at(source.address, nobody))
+  @release_slot(source)
+}
+
+// Copies the move's first slice, and leaves the rest pending.
+fn State.begin_move(edit self, object: Id<Object>, size: u32, source: Slot, target: Slot) {
+  proved require @is_sound() and @can_move(object, size, source, target)
+  proved require size > @slice_size and @moves.vacancies > 0
+  claim never panics
+  claim @follows(old self) and @homes == (old @homes).with_item_at(Int(object), target.address)
+  claim @tallies()
+    == (old self).tallies()
+      .add_residents(Int(source.page), -1)
+      .add_departures(Int(source.page), 1)
+      .add_residents(Int(target.page), 1)
+
+  @change_home(object, source.page, target)
+  id = @moves.acquire(proof_only(@objects.class_of[Int(object)]))
+  @moves.at(id) = Move { object, size, source: source.address, target: target.address }
+  @queue_links.push_back(edit @queue, id, proof_only(queue_chain))
+  @objects.at(object).place = Place.moving(u32(id))
+
+  edit page = @pages.at(source.page)
+  @moves.push_front(edit page.departures, id, proof_only(Int(source.page)))
+  proof count_fits(@moves.class_of, page.class)
+  @classes[page.class].pending_moves += 1
   @copy_slice(id)
 }
 
 fn State.copy_slice(edit self, id: Id<Move>) {
+  proved require @is_sound() and @moves.has(Int(id))
+  claim never panics
+  claim @is_sound() and @memory.formats == old @memory.formats
+
   move = @moves.at(id)
   size = min(Int(move.size - move.copied), @slice_size)
   @memory.copy_part(move.source, move.target, move.copied, size)
@@ -90,38 +120,75 @@ fn State.mirror_write(edit self, id: Id<Move>, offset: Int, bytes: [u8]) {
   }
 }
 
-// Leaves the object in its target slot, whether or not all of its bytes have got there.
 fn State.finish_move(edit self, id: Id<Move>) {
-  move = @end_move(id)
-  source = @slot_at(move.source)
+  source = @arrive(id)
   @release_slot(source)
-  @objects.at(move.object).place = Place.at(move.target, move.size)
   @release_if_drained(source.page)
+}
+
+// Leaves the object in its target slot, whether or not all of its bytes have got there, and returns
+// the hole at its source.
+inline fn State.arrive(edit self, id: Id<Move>) -> Slot {
+  spec was = (old @moves.values)[Int(id)]
+
+  proved require @is_sound() and @moves.has(Int(id))
+  claim never panics
+  claim @follows(old self) and @is_hole(result, (old @moves.class_of)[Int(id)])
+  claim @tallies() == (old self).tallies().add_departures(Int(result.page), -1)
+  claim @is_at_rest(was.object) and @has_contents_of(old self, except: Int(was.object))
+  claim if was.copied == was.size { @contents == old @contents }
+
+  move = @moves.at(id)
+  source = @slot_at(move.source)
+  @forget_move(id, source.page)
+  @objects.at(move.object).place = Place.at(move.target, move.size)
+  @holders = proof_only(@holders.with_item_at(move.source, nobody))
+  proof @memory.describe(move.target)
+  @contents =
+    proof_only(@contents.with_item_at(Int(move.object), @memory.contents[move.target][..move.size]))
+  source
 }
 
 // Leaves the object in its source slot, and returns the hole that it was to fill.
 fn State.undo_move(edit self, id: Id<Move>) -> Slot {
-  move = @end_move(id)
+  spec was = (old @moves.values)[Int(id)]
+  spec from = (old @moves.links.chain_of)[Int(id)]
+
+  proved require @is_sound() and @moves.has(Int(id))
+  claim never panics
+  claim @follows(old self) and @is_hole(result, (old @moves.class_of)[Int(id)])
+  claim result.address == was.target and @is_at_rest(was.object)
+  claim @tallies()
+    == (old self).tallies()
+      .add_residents(from, 1)
+      .add_departures(from, -1)
+      .add_residents(Int(result.page), -1)
+  claim @homes == (old @homes).with_item_at(Int(was.object), was.source)
+  claim @holders == (old @holders).with_item_at(was.target, nobody)
+
+  move = @moves.at(id)
+  source = @slot_at(move.source)
   hole = @slot_at(move.target)
-  @change_residence(move.object, hole.page, @page_at(move.source))
+  @forget_move(id, source.page)
+  @change_home(move.object, hole.page, source)
+  @objects.at(move.object).place = Place.at(move.source, move.size)
+  @holders = proof_only(@holders.with_item_at(move.target, nobody))
   hole
 }
 
-// Removes a move from the heap's records, and gives the object its source's address again. The
-// caller decides what becomes of its two slots.
-fn State.end_move(edit self, id: Id<Move>) -> Move {
-  move = @moves.at(id)
-  edit source = @pages.at(@page_at(move.source))
-  @moves.unlink(edit source.departures, id)
-  @classes[source.class].pending_moves -= 1
-
-  @objects.at(move.object).place = Place.at(move.source, move.size)
+// The caller decides what becomes of the move's object and its two slots.
+inline fn State.forget_move(edit self, id: Id<Move>, source: Id<Page>) {
+  edit page = @pages.at(source)
+  @moves.unlink(edit page.departures, id)
+  @classes[page.class].pending_moves -= 1
   @queue_links.unlink(edit @queue, id)
   @moves.release(id)
-  move
 }
 
-fn State.change_residence(edit self, object: Id<Object>, from: Id<Page>, to: Id<Page>) {
+// The caller gives the object its new place.
+inline fn State.change_home(edit self, object: Id<Object>, from: Id<Page>, to: Slot) {
   @objects.unlink(edit @pages.at(from).residents, object)
-  @objects.push_back(edit @pages.at(to).residents, object, proof_only(Int(to)))
+  @objects.push_back(edit @pages.at(to.page).residents, object, proof_only(Int(to.page)))
+  @homes = proof_only(@homes.with_item_at(Int(object), to.address))
+  @holders = proof_only(@holders.with_item_at(to.address, Int(object)))
 }

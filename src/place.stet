@@ -15,13 +15,15 @@ const moving_mark = 0xffff
 pub fn is_large(size: Size) -> Bool { size >= large_mark }
 
 pub fn Place.at(address: Address, size: Size) -> Place {
-  claim result.address() == address and result.move_number() is none
+  claim result.address() == address and not result.is_moving() and result.has_size(size)
+  claim result.move_number() is none
   claim if is_large(size) { result.size() is none } else { result.size() == size }
 
   Place(u64(address) * 0x1_0000 + u64(min(size, large_mark)))
 }
 
 pub fn Place.moving(number: u32) -> Place {
+  claim result.address() == number and result.is_moving()
   claim result.move_number() == number and result.size() is none
 
   Place(u64(number) * 0x1_0000 + moving_mark)
@@ -39,3 +41,8 @@ pub fn Place.size(self) -> u16? {
 pub fn Place.move_number(self) -> u32? {
   if u16.wrap(u64(self)) == moving_mark { u32(@address()) } else { none }
 }
+
+pub spec fn Place.is_moving(self) -> Bool { u16.wrap(u64(self)) == moving_mark }
+
+// The place has this size, or else the mark that says that it's large.
+pub spec fn Place.has_size(self, size: Int) -> Bool { u16.wrap(u64(self)) == min(size, large_mark) }

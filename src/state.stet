@@ -50,6 +50,12 @@ type State {
   queue: Chain<Move> = Chain.new(),
   queue_links: Links<Move>,
   draining_pages: u32 = 0,
+  layout: ProofOnly<Layout>,
+  // By each object's id, what it should hold, and the address where it is or where it's going.
+  contents: ProofOnly<List<List<u8>>>,
+  homes: ProofOnly<List<Int>>,
+  // The id of the object that has the slot at each address.
+  holders: ProofOnly<List<Int>>,
 }
 
 // The numbers of the chains. A page's residents and its departures have the page's own number.
@@ -57,9 +63,13 @@ spec fn partial_chain(class: Int) -> Int { 2 * class + 1 }
 
 spec fn draining_chain(class: Int) -> Int { 2 * class + 2 }
 
+spec fn is_draining_chain(number: Int) -> Bool { number != no_chain and number % 2 == 0 }
+
 const queue_chain = 1
 
 fn State.new(layout: Layout, limits: Limits) -> State {
+  claim result.is_sound()
+
   classes = List.filled_by(layout.classes.size, class => Class {
     slot_size: u32(layout.classes[class].size),
     slots_per_page: u32(layout.objects_per_page(class)),
@@ -79,6 +89,10 @@ fn State.new(layout: Layout, limits: Limits) -> State {
     large_sizes: touched_list(if has_large { limits.objects + 1 } else { 0 }, u32(0)),
     moves: Pool.new(max_moves, limits.pages, no_move),
     queue_links: Links.new(max_moves, 1),
+    layout: proof_only(layout),
+    contents: proof_only(range_list(0, limits.objects + 1).map(_ => List<u8>())),
+    homes: proof_only(range_list(0, limits.objects + 1).map(_ => 0)),
+    holders: proof_only(range_list(0, limits.pages * layout.page_size).map(_ => nobody)),
   }
 }
 
@@ -124,10 +138,16 @@ inline fn State.free(edit self, id: Id<Object>, serial: Serial) {
 }
 
 inline fn State.write(edit self, id: Id<Object>, offset: Int, bytes: [u8]) fails AccessError {
+  proved require @is_sound() and @objects.has(Int(id))
+  claim never panics
+  claim @has_written(old self, id, offset, bytes, succeeds)
+  claim if fails { fails :out_of_bounds and identical(self, old self) }
+
   place = @objects.at(id).place
   size = place.size() else return @write_large_or_moving(id, offset, bytes)
   if not 0 <= offset <= Int(size) - bytes.size { fail :out_of_bounds }
   @memory.store(place.address(), offset, bytes)
+  @contents = proof_only(@contents_after(id, offset, bytes))
 }
 
 fn State.find(self, handle: Handle) -> Id<Object>? {
@@ -137,6 +157,16 @@ fn State.find(self, handle: Handle) -> Id<Object>? {
 
 // A moving object's bytes are in its source slot.
 inline fn State.extent(self, id: Id<Object>) -> Extent {
+  proved require @is_sound() and @objects.has(Int(id))
+  claim never panics
+  claim result.size == @contents[Int(id)].size and @has_bytes(Int(id), result.address, result.size)
+  claim @holders[result.address] == Int(id) and @memory.is_taken(result.address)
+  claim if @is_at_rest(id) {
+    result.address == @homes[Int(id)]
+  } else {
+    result.address == @moves.values[@objects.at(id).place.address()].source
+  }
+
   place = @objects.at(id).place
   if place.size() is some(size) { return Extent { address: place.address(), size } }
 
@@ -146,24 +176,52 @@ inline fn State.extent(self, id: Id<Object>) -> Extent {
 
 fn State.write_large_or_moving(edit self, id: Id<Object>, offset: Int, bytes: [u8])
     fails AccessError {
+  proved require @is_sound() and @objects.has(Int(id))
+  claim never panics
+  claim @has_written(old self, id, offset, bytes, succeeds)
+  claim if fails { fails :out_of_bounds and identical(self, old self) }
+
   Extent { address, size } = @extent(id)
   if not 0 <= offset <= size - bytes.size { fail :out_of_bounds }
   @memory.store(address, offset, bytes)
   if @move_of(id) is some(move) { @mirror_write(move, offset, bytes) }
+  @contents = proof_only(@contents_after(id, offset, bytes))
 }
 
 inline fn State.add_object(edit self, class_index: Size, size: Size, slot: Slot) -> Handle {
+  proved require @is_sound() and @is_hole(slot, class_index) and @objects.vacancies > 0
+  proved require @layout.is_class_of(size, class_index)
+  claim never panics except [Serial.on_allocate]
+  claim @is_sound()
+    and @has_moves_begun_of(old self)
+    and @has_added(old self, result, class_index, size)
+  claim @tallies() == (old self).tallies().add_residents(Int(slot.page), 1)
+  claim @homes == (old @homes).with_item_at(result.index, slot.address)
+
   id = @objects.acquire(proof_only(class_index))
   serial = @objects.at(id).serial.on_allocate(slot.address, class_index)
   @objects.at(id) = Object { serial, place: Place.at(slot.address, size) }
   if is_large(size) { @large_sizes[u32(id)] = u32(size) }
   @objects.push_front(edit @pages.at(slot.page).residents, id, proof_only(Int(slot.page)))
+  proof count_fits(@objects.class_of, class_index)
   @classes[class_index].object_count += 1
+  proof @memory.describe(slot.address)
+  @contents = proof_only(@contents.with_item_at(Int(id), @memory.contents[slot.address][..size]))
+  @homes = proof_only(@homes.with_item_at(Int(id), slot.address))
+  @holders = proof_only(@holders.with_item_at(slot.address, Int(id)))
   Handle { index: u32(id), serial }
 }
 
 // The object's slot becomes a hole, which the caller has to fill or release.
 inline fn State.remove_object(edit self, class_index: Size, id: Id<Object>, page: Id<Page>) {
+  proved require @is_sound() and @is_at_rest(id) and @objects.class_of[Int(id)] == class_index
+  proved require @objects.links.chain_of[Int(id)] == Int(page)
+  claim never panics except [Serial.on_free]
+  claim @is_sound() and @has_moves_begun_of(old self) and @has_removed(old self, id)
+  claim @tallies() == (old self).tallies().add_residents(Int(page), -1)
+  claim @holders == (old @holders).with_item_at(@homes[Int(id)], nobody)
+
+  @holders = proof_only(@holders.with_item_at(@homes[Int(id)], nobody))
   @objects.at(id).serial = @objects.at(id).serial.on_free()
   @objects.unlink(edit @pages.at(page).residents, id)
   @objects.release(id)
@@ -183,10 +241,10 @@ fn State.open_page(edit self, class_index: Size) fails AllocateError {
     }
 
     class.page_count += 1
-    vacant = @pages.acquire(proof_only(class_index))
-    free_slots = @memory.format(u32(vacant), class.slot_size, class.slots_per_page)
-    @pages.at(vacant) = Page { class: u32(class_index), free_slots }
-    vacant
+    fresh = @pages.acquire(proof_only(class_index))
+    free_slots = @memory.format(u32(fresh), class.slot_size, class.slots_per_page)
+    @pages.at(fresh) = Page { class: u32(class_index), free_slots }
+    fresh
   }
 
   @pages.push_front(edit class.partial, page, proof_only(partial_chain(class_index)))
@@ -214,12 +272,24 @@ fn State.release_if_drained(edit self, page: Id<Page>) {
 }
 
 fn State.take_slot(edit self, id: Id<Page>) -> Slot {
+  proved require @is_sound() and @pages.has(Int(id))
+  proved require @memory.formats[Int(id)].taken < @memory.formats[Int(id)].slots
+  claim never panics
+  claim @follows(old self) and result.page == id and @is_hole(result, @pages.class_of[Int(id)])
+  claim @tallies() == (old self).tallies().add_taken(Int(id), 1)
+
   edit page = @pages.at(id)
   address = @memory.take_slot(edit page.free_slots, u32(id), @classes[page.class].slot_size)
+  @holders = proof_only(@holders.with_item_at(address, nobody))
   Slot { page: id, address }
 }
 
 fn State.release_slot(edit self, slot: Slot) {
+  proved require @is_sound() and @is_hole(slot, @pages.class_of.get(Int(slot.page)) else vacant)
+  claim never panics
+  claim @follows(old self) and @tallies() == (old self).tallies().add_taken(Int(slot.page), -1)
+  claim @memory.page_of == (old @memory.page_of).with_item_at(slot.address, no_page)
+
   @memory.release_slot(edit @pages.at(slot.page).free_slots, u32(slot.page), slot.address)
 }
 

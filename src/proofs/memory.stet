@@ -121,7 +121,7 @@ proof fn page_is_inside(
 }
 
 // A slot that's taken is inside its page, and its contents are its bytes.
-proof fn Memory.describe(self, slot: Int) {
+pub proof fn Memory.describe(self, slot: Int) {
   require @is_taken(slot)
 
   spec page = @page_of[slot]
