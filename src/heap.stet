@@ -1,6 +1,6 @@
 // The calls that users make, and what each one promises.
 
-part state, moves, proofs/sound
+part state, moves, proofs/sound, proofs/balanced, proofs/counts
 
 import ./layout { Layout, Tolerance }
 import ./links { Capacity, Chain, Id, Links, no_chain }
@@ -78,7 +78,8 @@ pub data Usage {
 }
 
 pub type Heap { pub readonly layout: Layout, pub readonly slice_size: SliceSize, state: State }
-  claim @state.slice_size == @slice_size
+  claim @state.is_balanced()
+  claim identical(@state.layout, @layout) and @state.slice_size == @slice_size
   claim every pub method {
     if (old self).is_within_tolerance() { @is_within_tolerance() }
   }

@@ -180,6 +180,12 @@ proof fn fewest_objects(fills: [Size], per_page: Size) {
   if fills.size > 0 { fewest_objects(fills[..fills.size - 1], per_page) }
 }
 
+pub proof fn Layout.larger_is_fewer(self, smaller: Size, larger: Size) {
+  require smaller <= larger < @classes.size
+
+  claim @objects_per_page(larger) <= @objects_per_page(smaller)
+}
+
 proof fn trailing_zeros_divide(size: u32, bits: Int) {
   require 0 <= bits < 32 and bits <= size.trailing_zeros()
 

@@ -44,7 +44,7 @@ pub type Memory {
 
 pub fn Memory.new(pages: Capacity, page_size: ByteSize) -> Memory {
   claim result.formats.size == pages + 1 and result.page_size == page_size
-  claim every format in result.formats { format.taken == 0 }
+  claim every format in result.formats { format.taken == 0 and format.slots == 0 }
   claim every page in result.page_of { page == no_page }
 
   bytes = List.filled(pages * page_size, unwritten_byte)

@@ -14,15 +14,25 @@ part of heap
 type Move { object: Id<Object>, size: u32, source: Address, target: Address, copied: u32 = 0 }
 
 inline fn State.step(edit self) {
+  proved require @is_balanced()
+  claim never panics
+  claim Memory.copy_part.calls.size <= 1
+  claim before Memory.copy_part(size: copied) { copied <= old @slice_size }
+  claim @is_balanced() and @follows(old self) and @has_no_new_page(old self)
+  claim @contents == old @contents
+
+  proof @queue_links.describe(queue_chain)
   move = @queue.first() else return
   @copy_slice(move)
   if @moves.at(move).copied == @moves.at(move).size { @finish_move(move) }
 }
 
 // Only an object that's larger than a slice can be left pending, and then it holds two slots.
-fn max_pending_moves(classes: [Class], limits: Limits) -> Capacity {
-  smallest = classes.first_where(class => class.slot_size > limits.slice_size) else return 0
-  min(limits.objects, limits.pages * Int(smallest.slots_per_page) / 2)
+fn max_pending_moves(layout: Layout, limits: Limits) -> Capacity {
+  claim result == min(limits.objects, limits.pages * most_sliced(layout, limits.slice_size) / 2)
+
+  smallest = layout.classes.find_where(class => class.size > limits.slice_size) else return 0
+  min(limits.objects, limits.pages * layout.objects_per_page(smallest) / 2)
 }
 
 inline fn State.move_of(self, object: Id<Object>) -> Id<Move>? {
@@ -31,37 +41,88 @@ inline fn State.move_of(self, object: Id<Object>) -> Id<Move>? {
 
 // Moves one object from the class's designated page, so that the hole's page stays full.
 inline fn State.fill_hole(edit self, class_index: Size, hole: Slot) {
-  edit class = @classes[class_index]
-  designated = class.partial.last() else panic("a class at its tolerance has a partly used page")
-  class.moves_begun += 1
+  proved require @has_hole_to_fill(class_index, hole) and @classes[class_index].partial.size > 0
+  claim never panics except [State.count_move]
+  claim Memory.copy_part.calls.size <= 1
+  claim before Memory.copy_part(size: copied) { copied <= old @slice_size }
+  claim @is_balanced() and @has_serials_of(old self, except: nobody) and @has_no_new_page(old self)
+  claim @has_begun(old self, class_index, 1) and @has_moved_one(old self, class_index)
 
+  @count_move(class_index)
+  proof @pages.links.describe(partial_chain(class_index))
+  designated = @classes[class_index].partial.last()
+    else panic("a class at its tolerance has a partly used page")
+  prove @is_open(Int(designated), class_index) and designated != hole.page
+
+  proof @objects.links.describe(Int(designated))
   mover = @pages.at(designated).residents.first() else panic("a partly used page has a resident")
-
-  // If it's still on its way to the designated page, it starts again and goes straight to the hole.
-  if @move_of(mover) is some(earlier) { @release_slot(@undo_move(earlier)) }
-
-  Extent { address, size } = @extent(mover)
-  if size <= @slice_size {
-    // An object this small has never been left moving, so its slot is in the designated page.
-    @move_at_once(mover, size, Slot { page: designated, address }, hole)
-  } else {
-    @begin_move(mover, size, @slot_at(address), hole)
-  }
-
+  @send(mover, designated, hole)
   @prefetch_next_mover(designated)
   @close_if_empty(designated)
 }
 
+inline fn State.send(edit self, mover: Id<Object>, from: Id<Page>, hole: Slot) {
+  spec was = (old self).tallies()
+
+  proved require @is_sound()
+    and has_holes(@tallies(), Int(hole.page), 1)
+    and @objects.has(Int(mover))
+  proved require @objects.links.chain_of[Int(mover)] == Int(from)
+    and @is_hole(hole, @objects.class_of[Int(mover)])
+  claim never panics
+  claim Memory.copy_part.calls.size <= 1
+  claim before Memory.copy_part(size: copied) { copied <= old @slice_size }
+  claim @follows(old self) and @homes == (old @homes).with_item_at(Int(mover), hole.address)
+  claim has_holes(@tallies(), no_page, 0)
+  claim @tallies().residents
+    == was.add_residents(Int(from), -1).add_residents(Int(hole.page), 1).residents
+  claim every page, taken in @tallies().taken { page == Int(from) or taken == was.taken[page] }
+
+  // If it's still on its way to that page, it starts again and goes straight to the hole.
+  if @move_of(mover) is some(earlier) {
+    spec source = @moves.links.chain_of[Int(earlier)]
+    target = @undo_move(earlier)
+    prove target.page == from and @objects.links.chain_of[Int(mover)] == source
+    @release_slot(target)
+  }
+
+  prove @is_at_rest(mover) and @is_hole(hole, @objects.class_of[Int(mover)])
+  prove has_holes(@tallies(), Int(hole.page), 1)
+
+  Extent { address, size } = @extent(mover)
+  if size <= @slice_size {
+    // An object this small has never been left moving, so its slot is in that page.
+    @move_at_once(mover, size, Slot { page: from, address }, hole)
+  } else {
+    proof @has_room_to_move(mover, hole)
+    @begin_move(mover, size, @slot_at(address), hole)
+  }
+}
+
+// This overflows after 2^63 moves.
+inline fn State.count_move(edit self, class_index: Size) {
+  proved require @is_sound() and class_index < @classes.size
+  claim @is_sound() and @has_begun(old self, class_index, 1)
+
+  @classes[class_index].moves_begun += 1
+}
+
 // A designated page gives up its residents in order, so each move can load what the next two need.
 inline fn State.prefetch_next_mover(self, designated: Id<Page>) {
+  proved require @is_sound() and @pages.has(Int(designated))
+  claim never panics
+
+  proof @objects.links.describe(Int(designated))
   next = @pages.at(designated).residents.first() else return
   @memory.bytes.prefetch(@objects.at(next).place.address())
   @objects.prefetch_after(next)
 }
 
 inline fn State.move_at_once(edit self, object: Id<Object>, size: u32, source: Slot, target: Slot) {
-  proved require @is_sound() and @can_move(object, size, source, target)
+  proved require @is_sound() and @can_move(object, size, source, target) and size <= @slice_size
   claim never panics
+  claim Memory.copy_part.calls.size <= 1
+  claim before Memory.copy_part(size: copied) { copied <= old @slice_size }
   claim @follows(old self) and @homes == (old @homes).with_item_at(Int(object), target.address)
   claim @tallies()
     == (old self).tallies()
@@ -81,6 +142,8 @@ fn State.begin_move(edit self, object: Id<Object>, size: u32, source: Slot, targ
   proved require @is_sound() and @can_move(object, size, source, target)
   proved require size > @slice_size and @moves.vacancies > 0
   claim never panics
+  claim Memory.copy_part.calls.size <= 1
+  claim before Memory.copy_part(size: copied) { copied <= old @slice_size }
   claim @follows(old self) and @homes == (old @homes).with_item_at(Int(object), target.address)
   claim @tallies()
     == (old self).tallies()
@@ -104,6 +167,8 @@ fn State.begin_move(edit self, object: Id<Object>, size: u32, source: Slot, targ
 fn State.copy_slice(edit self, id: Id<Move>) {
   proved require @is_sound() and @moves.has(Int(id))
   claim never panics
+  claim Memory.copy_part.calls.size <= 1
+  claim before Memory.copy_part(size: copied) { copied <= old @slice_size }
   claim @is_sound() and @memory.formats == old @memory.formats
 
   move = @moves.at(id)
@@ -113,7 +178,7 @@ fn State.copy_slice(edit self, id: Id<Move>) {
 }
 
 // Repeats a write in the part of the target that has been copied, which no later slice will cover.
-fn State.mirror_write(edit self, id: Id<Move>, offset: Int, bytes: [u8]) {
+inline fn State.mirror_write(edit self, id: Id<Move>, offset: Int, bytes: [u8]) {
   move = @moves.at(id)
   if offset < move.copied {
     @memory.store(move.target, offset, bytes.first_items(move.copied - offset))
@@ -121,6 +186,15 @@ fn State.mirror_write(edit self, id: Id<Move>, offset: Int, bytes: [u8]) {
 }
 
 fn State.finish_move(edit self, id: Id<Move>) {
+  spec was = (old @moves.values)[Int(id)]
+
+  proved require @is_balanced() and @moves.has(Int(id))
+  claim never panics
+  claim @is_balanced() and @follows(old self) and @has_no_new_page(old self)
+  claim every index, class in @classes { class.partial == (old @classes)[index].partial }
+  claim @is_at_rest(was.object) and @has_contents_of(old self, except: Int(was.object))
+  claim if was.copied == was.size { @contents == old @contents }
+
   source = @arrive(id)
   @release_slot(source)
   @release_if_drained(source.page)

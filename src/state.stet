@@ -68,7 +68,12 @@ spec fn is_draining_chain(number: Int) -> Bool { number != no_chain and number %
 const queue_chain = 1
 
 fn State.new(layout: Layout, limits: Limits) -> State {
-  claim result.is_sound()
+  claim result.is_balanced()
+  claim identical(result.layout, layout) and result.slice_size == limits.slice_size
+  claim result.pages.values.size == limits.pages + 1 and result.pages.vacancies == limits.pages
+  claim result.objects.values.size == limits.objects + 1
+    and result.objects.vacancies == limits.objects
+  claim every class in result.objects.class_of { class == vacant }
 
   classes = List.filled_by(layout.classes.size, class => Class {
     slot_size: u32(layout.classes[class].size),
@@ -76,11 +81,11 @@ fn State.new(layout: Layout, limits: Limits) -> State {
     tolerance: layout.classes[class].tolerance,
   })
 
-  max_moves = max_pending_moves(classes, limits)
+  max_moves = max_pending_moves(layout, limits)
   has_large = layout.classes.any(class => is_large(class.size))
   no_object = Object { serial: Serial(0), place: Place.at(0, 0) }
   no_move = Move { object: Id<Object>(0), size: 0, source: 0, target: 0 }
-  State {
+  state = State {
     slice_size: limits.slice_size,
     memory: Memory.new(limits.pages, layout.page_size),
     classes,
@@ -94,19 +99,54 @@ fn State.new(layout: Layout, limits: Limits) -> State {
     homes: proof_only(range_list(0, limits.objects + 1).map(_ => 0)),
     holders: proof_only(range_list(0, limits.pages * layout.page_size).map(_ => nobody)),
   }
+
+  prove state.has_its_shape()
+  prove state.classes_are_sound()
+  prove state.pages_are_sound()
+  prove state.objects_are_sound() and state.moves_are_sound()
+  prove state.is_sound()
+  state
 }
 
 inline fn State.allocate(edit self, class_index: Size, size: Size) -> Handle fails AllocateError {
+  spec was = (old @classes)[class_index]
+  spec is_full = was.partial.size == 0 and was.draining.size == 0
+
+  proved require @is_balanced() and @layout.is_class_of(size, class_index)
+  claim never panics except [Serial.on_allocate]
+  claim @is_balanced() and @has_moves_begun_of(old self)
+  claim if succeeds { @has_added(old self, result, class_index, size) }
+  claim if succeeds {
+    every index, class in @classes {
+      class.page_count == (old @classes)[index].page_count + Int(index == class_index and is_full)
+    }
+  }
+
+  claim if fails { identical(self, old self) }
+  claim (fails :too_many_objects) == (old @objects.vacancies == 0)
+  claim if old @objects.vacancies > 0 { fails == (is_full and old @pages.vacancies == 0) }
+  claim if fails :pages_draining { old @draining_pages > 0 }
+  claim if fails :out_of_pages { old @draining_pages == 0 }
+  claim never fails :too_large
+
   if @objects.vacancies == 0 { fail :too_many_objects }
   if @classes[class_index].partial.size == 0 { @open_page(class_index) }
 
+  proof @pages.links.describe(partial_chain(class_index))
   page = @classes[class_index].partial.first() else panic("the class has a page with room")
+  prove @is_balanced_but(Int(page), 0) and @is_open(Int(page), class_index)
+  proof @moves.links.describe(Int(page))
+  spec was_open = self
   slot = match @pages.at(page).departures.first() {
     some(move) => @undo_move(move)
     none => @take_slot(page)
   }
 
   handle = @add_object(class_index, size, slot)
+  prove @tallies().residents == was_open.tallies().add_residents(Int(page), 1).residents
+  prove @is_balanced_but(Int(page), 0)
+  prove @pages.at(page).residents.size == @tallies().residents[Int(page)]
+  prove @classes[class_index].slots_per_page == @layout.objects_per_page(class_index)
   edit class = @classes[class_index]
   if @pages.at(page).residents.size == class.slots_per_page {
     @pages.unlink(edit class.partial, page)
@@ -116,12 +156,33 @@ inline fn State.allocate(edit self, class_index: Size, size: Size) -> Handle fai
 }
 
 inline fn State.free(edit self, id: Id<Object>, serial: Serial) {
+  spec freed_class = (old @objects.class_of)[Int(id)]
+  spec must_move = (old self).must_move_for(Int(id))
+
+  proved require @is_balanced() and @objects.has(Int(id)) and @objects.at(id).serial == serial
+  claim never panics except [Serial.on_free, State.count_move]
+  claim Memory.copy_part.calls.size <= 1
+  claim before Memory.copy_part(size: copied) { copied <= old @slice_size }
+  claim @is_balanced() and @has_no_new_page(old self)
+  claim @has_removed(old self, id)
+  claim @has_contents_of(old self, except: Int(id))
+  claim @has_begun(old self, freed_class, Int(must_move))
+  claim if must_move { @has_moved_one(old self, freed_class) } else { @homes == old @homes }
+
   if @move_of(id) is some(move) { @finish_move(move) }
+  prove @is_balanced() and @is_at_rest(id) and @must_move_for(Int(id)) == must_move
   hole = @slot_at(@objects.at(id).place.address())
 
   // The handle is here long before the record, so the choice below needn't wait for the record.
   class_index = serial.class() else @pages.at(hole.page).class
+  prove class_index == freed_class and @objects.links.chain_of[Int(id)] == Int(hole.page)
+  proof @objects.links.describe(Int(hole.page))
+  proof @pages.links.describe(partial_chain(class_index))
+  prove @classes[class_index].partial.size == 0 or @layout.objects_per_page(class_index) > 1
   @remove_object(class_index, id, hole.page)
+  prove @is_balanced_but(Int(hole.page), 1) and @is_hole(hole, class_index)
+  prove @has_removed(old self, id) and @has_contents_of(old self, except: Int(id))
+  prove @pages.at(hole.page).residents.size < @classes[class_index].slots_per_page
 
   edit class = @classes[class_index]
   was_full = @pages.at(hole.page).residents.size + 1 == class.slots_per_page
@@ -230,6 +291,29 @@ inline fn State.remove_object(edit self, class_index: Size, id: Id<Object>, page
 
 // Adds a page with no residents to a class's partly used ones.
 fn State.open_page(edit self, class_index: Size) fails AllocateError {
+  spec is_full = (old @classes)[class_index].draining.size == 0
+
+  proved require @is_balanced()
+    and class_index < @classes.size
+    and @classes[class_index].partial.size == 0
+  claim never panics
+  claim fails == (is_full and old @pages.vacancies == 0)
+  claim if fails { identical(self, old self) }
+  claim if fails {
+    if old @draining_pages > 0 { fails :pages_draining } else { fails :out_of_pages }
+  }
+
+  claim if succeeds {
+    opened = Int(@classes[class_index].partial.front)
+    @is_balanced_but(opened, 0)
+      and @is_open(opened, class_index)
+      and @has_moves_begun_of(old self)
+      and every index, class in @classes {
+        class.page_count == (old @classes)[index].page_count + Int(index == class_index and is_full)
+      }
+  }
+
+  proof @pages.links.describe(draining_chain(class_index))
   edit class = @classes[class_index]
   page = if class.draining.first() is some(draining) {
     @pages.unlink(edit class.draining, draining)
@@ -240,18 +324,25 @@ fn State.open_page(edit self, class_index: Size) fails AllocateError {
       fail if @draining_pages > 0 { :pages_draining } else { :out_of_pages }
     }
 
-    class.page_count += 1
     fresh = @pages.acquire(proof_only(class_index))
+    proof count_fits(@pages.class_of, class_index)
+    class.page_count += 1
     free_slots = @memory.format(u32(fresh), class.slot_size, class.slots_per_page)
     @pages.at(fresh) = Page { class: u32(class_index), free_slots }
     fresh
   }
 
   @pages.push_front(edit class.partial, page, proof_only(partial_chain(class_index)))
+  proof @pages.links.describe(partial_chain(class_index))
 }
 
 // Gives up a partly used page, if it has lost its last resident.
 fn State.close_if_empty(edit self, page: Id<Page>) {
+  proved require @is_balanced_but(Int(page), 0) and @pages.has(Int(page))
+  proved require @is_open(Int(page), @pages.class_of[Int(page)])
+  claim never panics
+  claim @is_balanced() and @has_moves_begun_of(old self) and @has_no_new_page(old self)
+
   if @pages.at(page).residents.size > 0 { return }
 
   edit class = @classes[@pages.at(page).class]
@@ -262,12 +353,21 @@ fn State.close_if_empty(edit self, page: Id<Page>) {
 }
 
 fn State.release_if_drained(edit self, page: Id<Page>) {
+  proved require @is_balanced_but(Int(page), 0) and @pages.has(Int(page))
+  proved require @pages.links.chain_of[Int(page)]
+    == chain_for(@layout, @pages.class_of[Int(page)], @tallies().residents[Int(page)])
+  claim never panics
+  claim @is_balanced() and @has_moves_begun_of(old self) and @has_no_new_page(old self)
+  claim every index, class in @classes { class.partial == (old @classes)[index].partial }
+
   if @pages.at(page).residents.size > 0 or @pages.at(page).departures.size > 0 { return }
 
   edit class = @classes[@pages.at(page).class]
   @pages.unlink(edit class.draining, page)
   @draining_pages -= 1
   class.page_count -= 1
+  proof @objects.links.describe(Int(page))
+  proof @moves.links.describe(Int(page))
   @pages.release(page)
 }
 
@@ -293,6 +393,6 @@ fn State.release_slot(edit self, slot: Slot) {
   @memory.release_slot(edit @pages.at(slot.page).free_slots, u32(slot.page), slot.address)
 }
 
-fn State.page_at(self, address: Address) -> Id<Page> { Id<Page>(@memory.page_at(address)) }
-
-fn State.slot_at(self, address: Address) -> Slot { Slot { page: @page_at(address), address } }
+inline fn State.slot_at(self, address: Address) -> Slot {
+  Slot { page: Id<Page>(@memory.page_at(address)), address }
+}

@@ -13,6 +13,13 @@ spec fn State.is_sound(self) -> Bool {
     and @objects_are_sound()
     and @moves_are_sound()
     and @queue.size == @objects.values.count(object => object.place.is_moving())
+    and has_enough_moves(
+      @layout,
+      @slice_size,
+      @pages.values.size - 1,
+      @objects.values.size - 1,
+      @moves.values.size - 1,
+    )
     and @draining_pages == @pages.links.chain_of.count(is_draining_chain)
 }
 
