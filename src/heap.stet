@@ -7,7 +7,7 @@ import ./links { Capacity, Chain, Id, Links, no_chain }
 import ./memory { Memory, no_page, overwritten }
 import ./place { Address, Place, is_large }
 import ./pool { Pool, vacant }
-import ./serial { Serial }
+import ./serial { Serial, counter_is_full }
 import ./slots { FreeSlots }
 import ./touched { touched_list }
 
@@ -29,6 +29,7 @@ pub Handle is Equal
 
 // A handle's bytes can be written into an object, to link it to another.
 pub fn Handle.to_bytes(self) -> [u8; 12] {
+  claim never panics
   claim Handle.from_bytes(result) == self
 
   var bytes = [u8(0); 12]
@@ -40,6 +41,8 @@ pub fn Handle.to_bytes(self) -> [u8; 12] {
 // Returns none for twelve zeros, which can stand for a missing link.
 pub fn Handle.from_bytes(bytes: [u8]) -> Handle? {
   require bytes.size == 12
+
+  claim never panics
 
   serial = bytes.load_le64(4)
   if serial == 0 { none } else { Handle { index: bytes.load_le32(0), serial: Serial(serial) } }
@@ -100,6 +103,7 @@ pub fn Heap.new(take layout: Layout, limits: Limits) -> Heap {
 // Makes an object of exactly `size` bytes. They aren't cleared, since that would take longer for a
 // larger object, so until they're written they may hold what an earlier object left.
 pub fn Heap.allocate(edit self, size: Size) -> Handle fails AllocateError {
+  claim never panics except [counter_is_full]
   claim terminates
   claim never allocates
   claim if fails { identical(self, old self) }
@@ -112,6 +116,7 @@ pub fn Heap.allocate(edit self, size: Size) -> Handle fails AllocateError {
 // other object moves into the hole. If that one is larger than a slice, `step` has to finish the
 // move.
 pub fn Heap.free(edit self, handle: Handle) fails AccessError {
+  claim never panics except [counter_is_full]
   claim terminates
   claim never allocates
   claim Memory.copy_part.calls.size <= 1
@@ -133,6 +138,7 @@ pub fn Heap.free(edit self, handle: Handle) fails AccessError {
 
 // Copies one slice of the oldest pending move, if there is one.
 pub fn Heap.step(edit self) {
+  claim never panics
   claim terminates
   claim never allocates
   claim Memory.copy_part.calls.size <= 1
@@ -144,10 +150,15 @@ pub fn Heap.step(edit self) {
 // The number of moves, in all classes, that are waiting for more calls of `step`.
 pub fn Heap.pending_moves(self) -> Size { @state.queue.size }
 
-pub fn Heap.has(self, handle: Handle) -> Bool { @state.find(handle) is not none }
+pub fn Heap.has(self, handle: Handle) -> Bool {
+  claim never panics
+
+  @state.find(handle) is not none
+}
 
 // Borrows all of an object's bytes, without copying them.
 pub fn Heap.bytes(self, handle: Handle) -> [u8] fails AccessError {
+  claim never panics
   claim terminates
   claim never allocates
 
@@ -159,6 +170,7 @@ pub fn Heap.bytes(self, handle: Handle) -> [u8] fails AccessError {
 
 // Overwrites part of an object, starting `offset` bytes into it.
 pub fn Heap.write(edit self, handle: Handle, offset: Int, bytes: [u8]) fails AccessError {
+  claim never panics
   claim terminates
   claim never allocates
   claim if fails { identical(self, old self) }
@@ -170,6 +182,8 @@ pub fn Heap.write(edit self, handle: Handle, offset: Int, bytes: [u8]) fails Acc
 
 pub fn Heap.usage(self, class: Size) -> Usage {
   require class < @layout.classes.size
+
+  claim never panics
 
   state = @state.classes[class]
   Usage {

@@ -42,7 +42,7 @@ inline fn State.move_of(self, object: Id<Object>) -> Id<Move>? {
 // Moves one object from the class's designated page, so that the hole's page stays full.
 inline fn State.fill_hole(edit self, class_index: Size, hole: Slot) {
   proved require @has_hole_to_fill(class_index, hole) and @classes[class_index].partial.size > 0
-  claim never panics except [State.count_move]
+  claim never panics except [counter_is_full]
   claim Memory.copy_part.calls.size <= 1
   claim before Memory.copy_part(size: copied) { copied <= old @slice_size }
   claim @is_balanced() and @has_serials_of(old self, except: nobody) and @has_no_new_page(old self)
@@ -99,12 +99,13 @@ inline fn State.send(edit self, mover: Id<Object>, from: Id<Page>, hole: Slot) {
   }
 }
 
-// This overflows after 2^63 moves.
 inline fn State.count_move(edit self, class_index: Size) {
   proved require @is_sound() and class_index < @classes.size
+  claim never panics except [counter_is_full]
   claim @is_sound() and @has_begun(old self, class_index, 1)
 
-  @classes[class_index].moves_begun += 1
+  edit class = @classes[class_index]
+  class.moves_begun = class.moves_begun.checked_add(1) else counter_is_full()
 }
 
 // A designated page gives up its residents in order, so each move can load what the next two need.
@@ -179,6 +180,9 @@ fn State.copy_slice(edit self, id: Id<Move>) {
 
 // Repeats a write in the part of the target that has been copied, which no later slice will cover.
 inline fn State.mirror_write(edit self, id: Id<Move>, offset: Int, bytes: [u8]) {
+  proved require @moves.values.get(Int(id)) is some(move)
+    and @memory.has_room(move.target, offset, bytes.size)
+
   move = @moves.at(id)
   if offset < move.copied {
     @memory.store(move.target, offset, bytes.first_items(move.copied - offset))
@@ -252,6 +256,16 @@ fn State.undo_move(edit self, id: Id<Move>) -> Slot {
 
 // The caller decides what becomes of the move's object and its two slots.
 inline fn State.forget_move(edit self, id: Id<Move>, source: Id<Page>) {
+  proved require @is_sound() and @moves.has(Int(id))
+  proved require @moves.links.chain_of[Int(id)] == Int(source)
+  claim never panics
+  claim @classes_are_sound() and @pages_are_sound() and @has_moves_begun_of(old self)
+  claim @tallies() == (old self).tallies().add_departures(Int(source), -1)
+  claim @moves.class_of == (old @moves.class_of).with_item_at(Int(id), vacant)
+  claim @moves.links.chain_of == (old @moves.links.chain_of).with_item_at(Int(id), no_chain)
+  claim @queue_links.chain_of == (old @queue_links.chain_of).with_item_at(Int(id), no_chain)
+  claim @queue.size == old @queue.size - 1 and identical(@moves.values, old @moves.values)
+
   edit page = @pages.at(source)
   @moves.unlink(edit page.departures, id)
   @classes[page.class].pending_moves -= 1
@@ -261,6 +275,18 @@ inline fn State.forget_move(edit self, id: Id<Move>, source: Id<Page>) {
 
 // The caller gives the object its new place.
 inline fn State.change_home(edit self, object: Id<Object>, from: Id<Page>, to: Slot) {
+  proved require @pages_are_sound() and @objects.has(Int(object)) and to.address < @holders.size
+  proved require @objects.links.chain_of[Int(object)] == Int(from)
+  proved require @pages.has(Int(from)) and @pages.has(Int(to.page))
+  claim never panics
+  claim @pages_are_sound()
+  claim @tallies()
+    == (old self).tallies().add_residents(Int(from), -1).add_residents(Int(to.page), 1)
+  claim @objects.links.chain_of
+    == (old @objects.links.chain_of).with_item_at(Int(object), Int(to.page))
+  claim @homes == (old @homes).with_item_at(Int(object), to.address)
+  claim @holders == (old @holders).with_item_at(to.address, Int(object))
+
   @objects.unlink(edit @pages.at(from).residents, object)
   @objects.push_back(edit @pages.at(to.page).residents, object, proof_only(Int(to.page)))
   @homes = proof_only(@homes.with_item_at(Int(object), to.address))

@@ -113,7 +113,7 @@ inline fn State.allocate(edit self, class_index: Size, size: Size) -> Handle fai
   spec is_full = was.partial.size == 0 and was.draining.size == 0
 
   proved require @is_balanced() and @layout.is_class_of(size, class_index)
-  claim never panics except [Serial.on_allocate]
+  claim never panics except [counter_is_full]
   claim @is_balanced() and @has_moves_begun_of(old self)
   claim if succeeds { @has_added(old self, result, class_index, size) }
   claim if succeeds {
@@ -160,7 +160,7 @@ inline fn State.free(edit self, id: Id<Object>, serial: Serial) {
   spec must_move = (old self).must_move_for(Int(id))
 
   proved require @is_balanced() and @objects.has(Int(id)) and @objects.at(id).serial == serial
-  claim never panics except [Serial.on_free, State.count_move]
+  claim never panics except [counter_is_full]
   claim Memory.copy_part.calls.size <= 1
   claim before Memory.copy_part(size: copied) { copied <= old @slice_size }
   claim @is_balanced() and @has_no_new_page(old self)
@@ -252,7 +252,7 @@ fn State.write_large_or_moving(edit self, id: Id<Object>, offset: Int, bytes: [u
 inline fn State.add_object(edit self, class_index: Size, size: Size, slot: Slot) -> Handle {
   proved require @is_sound() and @is_hole(slot, class_index) and @objects.vacancies > 0
   proved require @layout.is_class_of(size, class_index)
-  claim never panics except [Serial.on_allocate]
+  claim never panics except [counter_is_full]
   claim @is_sound()
     and @has_moves_begun_of(old self)
     and @has_added(old self, result, class_index, size)
@@ -277,7 +277,7 @@ inline fn State.add_object(edit self, class_index: Size, size: Size, slot: Slot)
 inline fn State.remove_object(edit self, class_index: Size, id: Id<Object>, page: Id<Page>) {
   proved require @is_sound() and @is_at_rest(id) and @objects.class_of[Int(id)] == class_index
   proved require @objects.links.chain_of[Int(id)] == Int(page)
-  claim never panics except [Serial.on_free]
+  claim never panics except [counter_is_full]
   claim @is_sound() and @has_moves_begun_of(old self) and @has_removed(old self, id)
   claim @tallies() == (old self).tallies().add_residents(Int(page), -1)
   claim @holders == (old @holders).with_item_at(@homes[Int(id)], nobody)
@@ -394,5 +394,7 @@ fn State.release_slot(edit self, slot: Slot) {
 }
 
 inline fn State.slot_at(self, address: Address) -> Slot {
+  proved require @memory.is_taken(address)
+
   Slot { page: Id<Page>(@memory.page_at(address)), address }
 }
