@@ -94,7 +94,9 @@ pub type Heap { pub readonly layout: Layout, pub readonly slice_size: SliceSize,
 
 // Takes and touches all the memory that the heap will ever use, so call it at startup.
 pub fn Heap.new(take layout: Layout, limits: Limits) -> Heap {
-  claim result.is_within_tolerance()
+  claim result.is_within_tolerance() and identical(result.layout, layout)
+  claim result.slice_size == limits.slice_size
+  claim every handle: Handle { result.contents(handle) is none }
 
   state = State.new(layout, limits)
   Heap { layout, slice_size: limits.slice_size, state }
@@ -108,6 +110,11 @@ pub fn Heap.allocate(edit self, size: Size) -> Handle fails AllocateError {
   claim never allocates
   claim if fails { identical(self, old self) }
   claim if succeeds { @has(result) and not (old self).has_expired(result) }
+  claim if succeeds {
+    not (old self).has(result) and @keeps_others(old self, result)
+  }
+
+  claim if succeeds { @contents(result) is some(bytes) and bytes.size == size }
 
   @state.allocate(@layout.class_of(size) else fail :too_large, size)
 }
@@ -126,6 +133,7 @@ pub fn Heap.free(edit self, handle: Handle) fails AccessError {
   claim not @has(handle)
   claim if succeeds { @has_expired(handle) }
   claim every other: Handle { other == handle or @has(other) == (old self).has(other) }
+  claim @keeps_others(old self, handle)
 
   // At most one object moves, and none in a class that's below its tolerance.
   claim State.fill_hole.calls.size <= 1
@@ -143,6 +151,7 @@ pub fn Heap.step(edit self) {
   claim never allocates
   claim Memory.copy_part.calls.size <= 1
   claim before Memory.copy_part(size: size) { size <= old @slice_size }
+  claim every handle: Handle { @contents(handle) == (old self).contents(handle) }
 
   @state.step()
 }
@@ -152,6 +161,7 @@ pub fn Heap.pending_moves(self) -> Size { @state.queue.size }
 
 pub fn Heap.has(self, handle: Handle) -> Bool {
   claim never panics
+  claim result == (@contents(handle) is not none)
 
   @state.find(handle) is not none
 }
@@ -161,6 +171,11 @@ pub fn Heap.bytes(self, handle: Handle) -> [u8] fails AccessError {
   claim never panics
   claim terminates
   claim never allocates
+  claim if @contents(handle) is some(bytes) {
+    succeeds and result == bytes
+  } else {
+    fails :stale_handle
+  }
 
   // This way the bytes are usually loaded while the record is, and not after it.
   @state.memory.bytes.prefetch(handle.serial.likely_address())
@@ -176,6 +191,13 @@ pub fn Heap.write(edit self, handle: Handle, offset: Int, bytes: [u8]) fails Acc
   claim if fails { identical(self, old self) }
   claim Memory.store.calls.size <= 2
   claim before Memory.store(bytes: stored) { stored.size <= bytes.size }
+  claim @keeps_others(old self, handle)
+  claim match (old self).contents(handle) {
+    none => fails :stale_handle
+    some(was) if offset < 0 or offset + bytes.size > was.size => fails :out_of_bounds
+    some(was) =>
+      succeeds and @contents(handle) == was[..offset] + bytes + was[offset + bytes.size..]
+  }
 
   @state.write(@state.find(handle) else fail :stale_handle, offset, bytes)
 }
@@ -198,6 +220,17 @@ pub fn Heap.usage(self, class: Size) -> Usage {
 
 // The number of pages that belong to no class.
 pub fn Heap.free_pages(self) -> Size { @state.pages.vacancies }
+
+// What an object holds, or none if the handle refers to nothing. It's what `bytes` returns.
+pub spec fn Heap.contents(self, handle: Handle) -> [u8]? {
+  id = @state.find(handle) else return none
+  @state.contents.get(Int(id))
+}
+
+// No other object has come, gone or changed.
+pub spec fn Heap.keeps_others(self, was: Heap, handle: Handle) -> Bool {
+  every other: Handle { other == handle or @contents(other) == was.contents(other) }
+}
 
 pub spec fn Heap.is_within_tolerance(self) -> Bool {
   @state.classes.size == @layout.classes.size and every index, class in @state.classes {
