@@ -1,8 +1,8 @@
 // The calls that users make, and what each one promises.
 
-part state, moves, proofs/sound, proofs/balanced, proofs/counts
+part state, moves, proofs/sound, proofs/balanced, proofs/counts, proofs/usage
 
-import ./layout { Layout, Tolerance }
+import ./layout { Layout, Tolerance, max_pages_is_enough }
 import ./links { Capacity, Chain, Id, Links, no_chain }
 import ./memory { Memory, no_page, overwritten }
 import ./place { Address, Place, is_large }
@@ -84,6 +84,9 @@ pub type Heap { pub readonly layout: Layout, pub readonly slice_size: SliceSize,
   claim @state.is_balanced()
   claim identical(@state.layout, @layout) and @state.slice_size == @slice_size
   claim every pub method {
+    identical(@layout, old @layout) and @limits() == (old self).limits()
+  }
+  claim every pub method {
     if (old self).is_within_tolerance() { @is_within_tolerance() }
   }
   claim every pub method {
@@ -95,7 +98,7 @@ pub type Heap { pub readonly layout: Layout, pub readonly slice_size: SliceSize,
 // Takes and touches all the memory that the heap will ever use, so call it at startup.
 pub fn Heap.new(take layout: Layout, limits: Limits) -> Heap {
   claim result.is_within_tolerance() and identical(result.layout, layout)
-  claim result.slice_size == limits.slice_size
+  claim result.limits() == limits and result.free_pages() == limits.pages
   claim every handle: Handle { result.contents(handle) is none }
 
   state = State.new(layout, limits)
@@ -205,7 +208,33 @@ pub fn Heap.write(edit self, handle: Handle, offset: Int, bytes: [u8]) fails Acc
 pub fn Heap.usage(self, class: Size) -> Usage {
   require class < @layout.classes.size
 
+  spec fills = @fills(class)
+  spec per_page = @layout.objects_per_page(class)
+  spec tolerance = @layout.classes[class].tolerance
+
   claim never panics
+
+  // The counts are those of the real objects and pages.
+  claim result.objects == @state.objects_of(class) and result.objects == fills.sum()
+  claim result.pages == fills.size + result.draining_pages
+  claim result.partial_pages == fills.count(fill => fill < per_page)
+
+  // They're within the class's tolerance and its budget.
+  claim result.partial_pages <= tolerance
+  claim result.draining_pages <= result.pending_moves <= @pending_moves()
+  claim result.pages - result.draining_pages <= @layout.max_pages(class, result.objects)
+  claim if tolerance == 1 and result.pending_moves == 0 {
+    (result.pages - 1) * per_page < result.objects <= result.pages * per_page
+  }
+
+  claim if result.objects == 0 { result.pages == 0 }
+
+  proof {
+    @state.objects_are_real(class)
+    @state.count_class(class)
+    @state.count_room(class)
+    max_pages_is_enough(@layout, class, @state.classes[class].object_count, fills)
+  }
 
   state = @state.classes[class]
   Usage {
@@ -219,7 +248,24 @@ pub fn Heap.usage(self, class: Size) -> Usage {
 }
 
 // The number of pages that belong to no class.
-pub fn Heap.free_pages(self) -> Size { @state.pages.vacancies }
+pub fn Heap.free_pages(self) -> Size {
+  claim result + @state.classes.sum(class => Int(class.page_count)) == @limits().pages
+
+  proof @state.count_all()
+  @state.pages.vacancies
+}
+
+// The limits that the heap was made with.
+pub spec fn Heap.limits(self) -> Limits {
+  Limits {
+    pages: @state.pages.values.size - 1,
+    objects: @state.objects.values.size - 1,
+    slice_size: @slice_size,
+  }
+}
+
+// The number of objects in each of a class's pages that has any.
+pub spec fn Heap.fills(self, class: Int) -> [Int] { @state.fills(class, @state.pages.values.size) }
 
 // What an object holds, or none if the handle refers to nothing. It's what `bytes` returns.
 pub spec fn Heap.contents(self, handle: Handle) -> [u8]? {

@@ -157,7 +157,7 @@ pub fn Layout.page_budget(self, counts: [Size]) -> Int {
 
 // However a class's objects are spread over its pages, they're within `max_pages` as long as no
 // page is empty and the tolerance is kept. `fills` has the number of objects in each page.
-pub proof fn max_pages_is_enough(layout: Layout, class: Size, objects: Size, fills: [Size]) {
+pub proof fn max_pages_is_enough(layout: Layout, class: Size, objects: Size, fills: [Int]) {
   require class < layout.classes.size
 
   spec per_page = layout.objects_per_page(class)
@@ -170,7 +170,7 @@ pub proof fn max_pages_is_enough(layout: Layout, class: Size, objects: Size, fil
   fewest_objects(fills, per_page)
 }
 
-proof fn fewest_objects(fills: [Size], per_page: Size) {
+proof fn fewest_objects(fills: [Int], per_page: Size) {
   require every fill in fills { 1 <= fill <= per_page }
 
   spec partial = fills.count(fill => fill < per_page)
@@ -178,6 +178,10 @@ proof fn fewest_objects(fills: [Size], per_page: Size) {
   claim fills.sum() >= partial + (fills.size - partial) * per_page
 
   if fills.size > 0 { fewest_objects(fills[..fills.size - 1], per_page) }
+}
+
+pub proof fn Layout.has_one_class(self, size: Int, a: Int, b: Int) {
+  claim if @is_class_of(size, a) and @is_class_of(size, b) { a == b }
 }
 
 pub proof fn Layout.larger_is_fewer(self, smaller: Size, larger: Size) {

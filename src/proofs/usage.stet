@@ -1,0 +1,234 @@
+// Why a class's counters are those of its real objects and pages, and within its budget.
+
+part of heap
+
+// The page that an object's record says it's in, or is going to.
+spec fn State.page_of(self, object: Object) -> Int { @home_of(object) / @memory.page_size + 1 }
+
+spec fn State.home_of(self, object: Object) -> Int {
+  address = object.place.address()
+  if object.place.is_moving() and @moves.values.get(address) is some(move) {
+    move.target
+  } else {
+    address
+  }
+}
+
+// This is counted from the objects' own addresses, and not from any chain or counter.
+spec fn State.objects_in(self, page: Int) -> Int {
+  opaque
+
+  @objects.values.count(object => object.serial.is_in_use() and @page_of(object) == page)
+}
+
+spec fn State.objects_of(self, class: Int) -> Int {
+  opaque
+
+  range_list(0, @contents.size).count(id => {
+    @objects.values.get(id) is some(object)
+      and object.serial.is_in_use()
+      and @contents.get(id) is some(bytes)
+      and @layout.is_class_of(bytes.size, class)
+  })
+}
+
+// The number of objects in each of a class's pages that has any, among the first pages.
+spec fn State.fills(self, class: Int, pages: Int) -> [Int] {
+  decreases pages
+
+  if pages <= 1 { return [] }
+  fill = @objects_in(pages - 1)
+  @fills(class, pages - 1)
+    + if @pages.class_of.get(pages - 1) == class and fill > 0 { [fill] } else { [] }
+}
+
+proof fn State.page_is_chain(self, id: Int) {
+  require @is_sound() and 0 <= id < @objects.values.size
+
+  spec object = @objects.values[id]
+
+  claim object.serial.is_in_use() == @objects.has(id)
+  claim if @objects.has(id) { @home_of(object) == @homes[id] }
+  claim @objects.links.chain_of[id] == if @objects.has(id) { @page_of(object) } else { no_chain }
+
+  if @objects.has(id) { @memory.describe(@homes[id]) }
+}
+
+proof fn State.residents_are_real(self, page: Int) {
+  require @is_sound() and 0 < page < @pages.values.size
+
+  claim @objects_in(page) == @tallies().residents[page]
+
+  prove every id, object in @objects.values {
+    (object.serial.is_in_use() and @page_of(object) == page)
+      == (@objects.links.chain_of[id] == page)
+  } by {
+    @page_is_chain(id)
+  }
+
+  counts_agree(
+    @objects.values,
+    object => object.serial.is_in_use() and @page_of(object) == page,
+    @objects.links.chain_of,
+    page,
+  )
+  @objects.links.describe(page)
+}
+
+proof fn State.objects_are_real(self, class: Int) {
+  require @is_sound() and 0 <= class < @classes.size
+
+  claim @objects_of(class) == @classes[class].object_count
+
+  prove every id, owner in @objects.class_of {
+    owner == vacant or @layout.is_class_of(@contents[id].size, class) == (owner == class)
+  } by {
+    @layout.has_one_class(@contents[id].size, class, owner)
+  }
+
+  counts_agree(range_list(0, @contents.size), id => {
+    @objects.values.get(id) is some(object)
+      and object.serial.is_in_use()
+      and @contents.get(id) is some(bytes)
+      and @layout.is_class_of(bytes.size, class)
+  }, @objects.class_of, class)
+}
+
+proof fn counts_agree<T: Exact>(items: [T], is_counted: fn(T) -> Bool, marks: [Int], mark: Int) {
+  require items.size == marks.size
+    and every at, item in items { is_counted(item) == (marks[at] == mark) }
+
+  claim items.count(is_counted) == marks.count_of(mark)
+
+  if items.size > 0 {
+    counts_agree(items[..items.size - 1], is_counted, marks[..marks.size - 1], mark)
+  }
+}
+
+// What one page adds to its class's counts.
+proof fn State.count_page(self, class: Int, page: Int) {
+  require @is_balanced() and 0 <= class < @classes.size and 0 < page < @pages.values.size
+
+  spec fill = @objects_in(page)
+  spec is_owned = @pages.class_of[page] == class
+  spec chain = @pages.links.chain_of[page]
+
+  claim fill == @objects.links.chain_of.count_of(page)
+  claim if is_owned { 0 <= fill <= @layout.objects_per_page(class) }
+  claim (chain == partial_chain(class)) == (is_owned and 0 < fill < @layout.objects_per_page(class))
+  claim (chain == draining_chain(class)) == (is_owned and fill == 0)
+  claim if is_owned and fill == 0 { @moves.links.chain_of.count_of(page) > 0 }
+
+  @residents_are_real(page)
+  @objects.links.describe(page)
+  @moves.links.describe(page)
+}
+
+proof fn State.count_pages(self, class: Int, pages: Int) {
+  require @is_balanced() and 0 <= class < @classes.size and 1 <= pages <= @pages.values.size
+  decreases pages
+
+  spec fills = @fills(class, pages)
+  spec per_page = @layout.objects_per_page(class)
+  spec draining = @pages.links.chain_of[..pages].count_of(draining_chain(class))
+
+  claim every fill in fills { 1 <= fill <= per_page }
+  claim fills.sum() == chained(@objects.links.chain_of, @pages.class_of, class, class + 1, pages)
+  claim fills.count(fill => fill < per_page)
+    == @pages.links.chain_of[..pages].count_of(partial_chain(class))
+  claim fills.size + draining == @pages.class_of[..pages].count_of(class)
+  claim draining <= chained(@moves.links.chain_of, @pages.class_of, class, class + 1, pages)
+
+  if pages > 1 {
+    @count_pages(class, pages - 1)
+    @count_page(class, pages - 1)
+    chained_step(@objects.links.chain_of, @pages.class_of, class, class + 1, pages - 1)
+    chained_step(@moves.links.chain_of, @pages.class_of, class, class + 1, pages - 1)
+  }
+}
+
+proof fn State.count_class(self, index: Int) {
+  require @is_balanced() and 0 <= index < @classes.size
+
+  spec class = @classes[index]
+  spec fills = @fills(index, @pages.values.size)
+  spec per_page = @layout.objects_per_page(index)
+
+  claim every fill in fills { 1 <= fill <= per_page }
+  claim class.object_count == fills.sum() and class.page_count == fills.size + class.draining.size
+  claim class.partial.size == fills.count(fill => fill < per_page)
+  claim class.partial.size <= @layout.classes[index].tolerance
+  claim class.draining.size <= class.pending_moves <= @queue.size
+  claim if class.object_count == 0 { class.pending_moves == 0 }
+
+  @count_pages(index, @pages.values.size)
+  @all_are_chained(index, index + 1)
+  @pages.links.describe(partial_chain(index))
+  @pages.links.describe(draining_chain(index))
+  one_class(@objects.class_of, index)
+  one_class(@moves.class_of, index)
+  prove every id, owner in @moves.class_of {
+    owner == vacant or @objects.class_of.get(u32(@moves.values[id].object)) == owner
+  }
+}
+
+proof fn one_class(class_of: [Int], class: Int) {
+  require class >= 0
+
+  claim owned(class_of, class, class + 1) == class_of.count_of(class)
+  claim class_of.count_of(class) + class_of.count_of(vacant) <= class_of.size
+  claim (class_of.count_of(class) > 0) == class_of.has(class)
+}
+
+// A class has room for another object just if it has a page that's partly used or draining.
+proof fn State.count_room(self, index: Int) {
+  require @is_balanced() and 0 <= index < @classes.size
+
+  spec class = @classes[index]
+  spec slots = class.page_count * @layout.objects_per_page(index)
+
+  claim class.object_count <= slots
+  claim (class.object_count == slots) == (class.partial.size == 0 and class.draining.size == 0)
+
+  @count_class(index)
+  most_objects(@fills(index, @pages.values.size), @layout.objects_per_page(index))
+}
+
+proof fn most_objects(fills: [Int], per_page: Int) {
+  require every fill in fills { 1 <= fill <= per_page }
+
+  spec partial = fills.count(fill => fill < per_page)
+
+  claim fills.sum() + partial <= fills.size * per_page
+  claim if partial == 0 { fills.sum() == fills.size * per_page }
+
+  if fills.size > 0 { most_objects(fills[..fills.size - 1], per_page) }
+}
+
+proof fn classes_add_up(class_of: [Int], classes: Int) {
+  require classes >= 0
+  decreases classes
+
+  claim range_list(0, classes).sum(class => class_of.count_of(class)) == owned(class_of, 0, classes)
+
+  if classes > 0 { classes_add_up(class_of, classes - 1) }
+}
+
+// Each page, object and move is either vacant or counted by one class.
+proof fn State.count_all(self) {
+  require @is_sound()
+
+  claim @classes.sum(class => Int(class.page_count)) + @pages.vacancies + 1 == @pages.values.size
+  claim @classes.sum(class => Int(class.object_count)) + @objects.vacancies + 1
+    == @objects.values.size
+
+  prove @classes.map(class => Int(class.page_count))
+    == range_list(0, @classes.size).map(class => @pages.class_of.count_of(class))
+  prove @classes.map(class => Int(class.object_count))
+    == range_list(0, @classes.size).map(class => @objects.class_of.count_of(class))
+
+  classes_add_up(@pages.class_of, @classes.size)
+  classes_add_up(@objects.class_of, @classes.size)
+  all_are_owned(@pages.class_of, 0, @classes.size)
+  all_are_owned(@objects.class_of, 0, @classes.size)
+}
