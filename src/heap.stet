@@ -86,6 +86,7 @@ pub type Heap { pub readonly layout: Layout, pub readonly slice_size: SliceSize,
   claim every pub method {
     identical(@layout, old @layout) and @limits() == (old self).limits()
   }
+  claim every pub method except [free] { @state.has_moves_begun_of((old self).state) }
   claim every pub method {
     if (old self).is_within_tolerance() { @is_within_tolerance() }
   }
@@ -126,6 +127,8 @@ pub fn Heap.allocate(edit self, size: Size) -> Handle fails AllocateError {
 // other object moves into the hole. If that one is larger than a slice, `step` has to finish the
 // move.
 pub fn Heap.free(edit self, handle: Handle) fails AccessError {
+  spec would_exceed = (old self).would_exceed_tolerance(handle)
+
   claim never panics except [counter_is_full]
   claim terminates
   claim never allocates
@@ -138,12 +141,24 @@ pub fn Heap.free(edit self, handle: Handle) fails AccessError {
   claim every other: Handle { other == handle or @has(other) == (old self).has(other) }
   claim @keeps_others(old self, handle)
 
-  // At most one object moves, and none in a class that's below its tolerance.
+  // An object moves just if the class would otherwise exceed its tolerance, and only one does.
   claim State.fill_hole.calls.size <= 1
-  claim every index, was in old @state.classes {
-    @state.classes[index].moves_begun <= was.moves_begun + Int(was.partial.size >= was.tolerance)
+  claim every class in 0..@layout.classes.size {
+    @usage(class).moves_begun
+      == (old self).usage(class).moves_begun + Int(would_exceed and (old self).is_in(handle, class))
   }
 
+  claim every other: Handle {
+    if @has_moved(old self, other) { would_exceed }
+  }
+
+  claim every a: Handle {
+    every b: Handle {
+      if @has_moved(old self, a) and @has_moved(old self, b) { a == b }
+    }
+  }
+
+  proof if @has(handle) { @state.must_move_is_real(handle.index) }
   @state.free(@state.find(handle) else fail :stale_handle, handle.serial)
 }
 
@@ -155,6 +170,15 @@ pub fn Heap.step(edit self) {
   claim Memory.copy_part.calls.size <= 1
   claim before Memory.copy_part(size: size) { size <= old @slice_size }
   claim every handle: Handle { @contents(handle) == (old self).contents(handle) }
+  claim every handle: Handle { not @has_moved(old self, handle) }
+
+  // Each step gets a whole slice further, so enough of them finish every move.
+  claim if (old self).bytes_left_in_oldest_move() > @slice_size {
+    @pending_moves() == (old self).pending_moves()
+      and @bytes_left_in_oldest_move() == (old self).bytes_left_in_oldest_move() - @slice_size
+  } else {
+    @pending_moves() == max((old self).pending_moves() - 1, 0)
+  }
 
   @state.step()
 }
@@ -277,6 +301,40 @@ pub spec fn Heap.contents(self, handle: Handle) -> [u8]? {
 pub spec fn Heap.keeps_others(self, was: Heap, handle: Handle) -> Bool {
   every other: Handle { other == handle or @contents(other) == was.contents(other) }
 }
+
+pub spec fn Heap.is_in(self, handle: Handle, class: Int) -> Bool {
+  @contents(handle) is some(bytes) and @layout.is_class_of(bytes.size, class)
+}
+
+// Whether freeing this object would leave its page partly used, and make that one too many.
+pub spec fn Heap.would_exceed_tolerance(self, handle: Handle) -> Bool {
+  id = @state.find(handle) else return false
+  class = @state.objects.class_of[Int(id)]
+  fill = @state.objects_in(@state.page_of(@state.objects.at(id)))
+  fill == @layout.objects_per_page(class)
+    and fill > 1
+    and @usage(class).partial_pages + 1 > @layout.classes[class].tolerance
+}
+
+// Whether an object that's in both heaps is at another address, or is on its way to one.
+pub spec fn Heap.has_moved(self, was: Heap, handle: Handle) -> Bool {
+  @home(handle) is some(now) and was.home(handle) is some(before) and now != before
+}
+
+// The address where an object's record says that it is, or that it's going.
+spec fn Heap.home(self, handle: Handle) -> Int? {
+  opaque
+
+  claim result
+      == if @state.find(handle) is some(id) { @state.homes.get(Int(id)) } else { none } by {
+    if @state.find(handle) is some(id) { @state.page_is_chain(Int(id)) }
+  }
+
+  id = @state.find(handle) else return none
+  @state.home_of(@state.objects.at(id))
+}
+
+pub spec fn Heap.bytes_left_in_oldest_move(self) -> Int { @state.bytes_left_in_oldest_move() }
 
 pub spec fn Heap.is_within_tolerance(self) -> Bool {
   @state.classes.size == @layout.classes.size and every index, class in @state.classes {

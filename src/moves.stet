@@ -20,6 +20,12 @@ inline fn State.step(edit self) {
   claim before Memory.copy_part(size: copied) { copied <= old @slice_size }
   claim @is_balanced() and @follows(old self) and @has_no_new_page(old self)
   claim @contents == old @contents
+  claim if (old self).bytes_left_in_oldest_move() > @slice_size {
+    @queue == old @queue
+      and @bytes_left_in_oldest_move() == (old self).bytes_left_in_oldest_move() - @slice_size
+  } else {
+    @queue.size == max(old @queue.size - 1, 0)
+  }
 
   proof @queue_links.describe(queue_chain)
   move = @queue.first() else return
@@ -166,11 +172,15 @@ fn State.begin_move(edit self, object: Id<Object>, size: u32, source: Slot, targ
 }
 
 fn State.copy_slice(edit self, id: Id<Move>) {
+  spec was = (old @moves.values)[Int(id)]
+
   proved require @is_sound() and @moves.has(Int(id))
   claim never panics
   claim Memory.copy_part.calls.size <= 1
   claim before Memory.copy_part(size: copied) { copied <= old @slice_size }
   claim @is_sound() and @memory.formats == old @memory.formats
+  claim @moves.at(id).size == was.size
+    and @moves.at(id).copied == min(was.copied + @slice_size, was.size)
 
   move = @moves.at(id)
   size = min(Int(move.size - move.copied), @slice_size)
@@ -198,6 +208,7 @@ fn State.finish_move(edit self, id: Id<Move>) {
   claim every index, class in @classes { class.partial == (old @classes)[index].partial }
   claim @is_at_rest(was.object) and @has_contents_of(old self, except: Int(was.object))
   claim if was.copied == was.size { @contents == old @contents }
+  claim @queue.size == old @queue.size - 1
 
   source = @arrive(id)
   @release_slot(source)
@@ -215,6 +226,7 @@ inline fn State.arrive(edit self, id: Id<Move>) -> Slot {
   claim @tallies() == (old self).tallies().add_departures(Int(result.page), -1)
   claim @is_at_rest(was.object) and @has_contents_of(old self, except: Int(was.object))
   claim if was.copied == was.size { @contents == old @contents }
+  claim @queue.size == old @queue.size - 1
 
   move = @moves.at(id)
   source = @slot_at(move.source)

@@ -42,6 +42,27 @@ spec fn State.fills(self, class: Int, pages: Int) -> [Int] {
     + if @pages.class_of.get(pages - 1) == class and fill > 0 { [fill] } else { [] }
 }
 
+spec fn State.bytes_left_in_oldest_move(self) -> Int {
+  move = @moves.values.get(u32(@queue.front)) else return 0
+  if @queue.size == 0 { 0 } else { move.size - move.copied }
+}
+
+proof fn State.must_move_is_real(self, id: Int) {
+  require @is_sound() and @objects.has(id)
+
+  spec page = @objects.links.chain_of[id]
+
+  claim page == @page_of(@objects.values[id]) and @objects_in(page) == @tallies().residents[page]
+  claim every class in 0..@classes.size {
+    @layout.is_class_of(@contents[id].size, class) == (class == @objects.class_of[id])
+  } by {
+    @layout.has_one_class(@contents[id].size, class, @objects.class_of[id])
+  }
+
+  @page_is_chain(id)
+  @residents_are_real(page)
+}
+
 proof fn State.page_is_chain(self, id: Int) {
   require @is_sound() and 0 <= id < @objects.values.size
 
