@@ -86,6 +86,7 @@ pub type Heap { pub readonly layout: Layout, pub readonly slice_size: SliceSize,
   claim every pub method {
     identical(@layout, old @layout) and @limits() == (old self).limits()
   }
+  claim every pub method except [allocate] { @state.has_no_new_page((old self).state) }
   claim every pub method except [free] { @state.has_moves_begun_of((old self).state) }
   claim every pub method {
     if (old self).is_within_tolerance() { @is_within_tolerance() }
@@ -120,7 +121,36 @@ pub fn Heap.allocate(edit self, size: Size) -> Handle fails AllocateError {
 
   claim if succeeds { @contents(result) is some(bytes) and bytes.size == size }
 
-  @state.allocate(@layout.class_of(size) else fail :too_large, size)
+  // It's only refused for want of room, and a class only takes a page when all of its own are full.
+  claim (fails :too_large) == every class in @layout.classes { size > class.size }
+  claim every class in 0..@layout.classes.size {
+    if @layout.is_class_of(size, class) {
+      if (old self).refusal(class) is some(reason) { fails reason } else { succeeds }
+    }
+  }
+
+  claim if succeeds {
+    every class in 0..@layout.classes.size {
+      was = (old self).usage(class)
+      is_chosen = @layout.is_class_of(size, class)
+      @usage(class).objects == was.objects + Int(is_chosen)
+        and @usage(class).pages == was.pages + Int(is_chosen and (old self).is_full(class))
+    }
+  }
+
+  class_index = @layout.class_of(size) else fail :too_large
+  proof {
+    @state.count_all()
+    @state.count_room(class_index)
+    @state.count_draining()
+    prove every class in 0..@layout.classes.size {
+      @layout.is_class_of(size, class) == (class == class_index)
+    } by {
+      @layout.has_one_class(size, class, class_index)
+    }
+  }
+
+  @state.allocate(class_index, size)
 }
 
 // Frees an object. If its hole would give the class more partly used pages than it tolerates, one
@@ -140,6 +170,9 @@ pub fn Heap.free(edit self, handle: Handle) fails AccessError {
   claim if succeeds { @has_expired(handle) }
   claim every other: Handle { other == handle or @has(other) == (old self).has(other) }
   claim @keeps_others(old self, handle)
+  claim every class in 0..@layout.classes.size {
+    @usage(class).objects == (old self).usage(class).objects - Int((old self).is_in(handle, class))
+  }
 
   // An object moves just if the class would otherwise exceed its tolerance, and only one does.
   claim State.fill_hole.calls.size <= 1
@@ -300,6 +333,43 @@ pub spec fn Heap.contents(self, handle: Handle) -> [u8]? {
 // No other object has come, gone or changed.
 pub spec fn Heap.keeps_others(self, was: Heap, handle: Handle) -> Bool {
   every other: Handle { other == handle or @contents(other) == was.contents(other) }
+}
+
+// Why an object of this class can't be allocated now, if it can't.
+pub spec fn Heap.refusal(self, class: Size) -> AllocateError? {
+  require class < @layout.classes.size
+
+  if @object_count() == @limits().objects { return :too_many_objects }
+  if not @is_full(class) or @free_pages() > 0 { return none }
+  if any other in @state.classes { other.draining.size > 0 } {
+    :pages_draining
+  } else {
+    :out_of_pages
+  }
+}
+
+pub spec fn Heap.object_count(self) -> Int { @state.classes.sum(class => Int(class.object_count)) }
+
+// Whether a class has an object for each slot of each of its pages.
+pub spec fn Heap.is_full(self, class: Size) -> Bool {
+  require class < @layout.classes.size
+
+  @usage(class).objects == @usage(class).pages * @layout.objects_per_page(class)
+}
+
+// In a heap with the pages that `page_budget` gives for some counts of objects, and no move
+// pending, an allocation that stays within those counts is never refused.
+pub proof fn budget_is_enough(heap: Heap, counts: [Size], class: Size) {
+  require counts.size == heap.layout.classes.size and class < counts.size
+  require heap.limits().pages >= heap.layout.page_budget(counts)
+    and heap.limits().objects >= counts.sum()
+  require heap.pending_moves() == 0
+  require every index, count in counts { heap.usage(index).objects + Int(index == class) <= count }
+
+  claim heap.refusal(class) is none
+
+  heap.state.count_all()
+  heap.sums_are_within(counts, class, counts.size)
 }
 
 pub spec fn Heap.is_in(self, handle: Handle, class: Int) -> Bool {

@@ -150,9 +150,35 @@ pub fn Layout.max_pages(self, class: Size, objects: Size) -> Size {
 pub fn Layout.page_budget(self, counts: [Size]) -> Int {
   require counts.size == @classes.size
 
+  claim result == @budget_of_first(counts, counts.size)
+
   var pages = 0
-  for class, count in counts { pages += @max_pages(class, count) }
+  for class, count in counts {
+    invariant pages == @budget_of_first(counts, class)
+
+    pages += @max_pages(class, count)
+  }
+
   pages
+}
+
+pub spec fn Layout.budget_of_first(self, counts: [Size], classes: Int) -> Int {
+  require classes <= counts.size == @classes.size
+  decreases classes
+
+  if classes <= 0 {
+    0
+  } else {
+    @budget_of_first(counts, classes - 1) + @max_pages(classes - 1, counts[classes - 1])
+  }
+}
+
+// More objects never have a smaller budget, and the budget has a slot for each.
+pub proof fn Layout.max_pages_grows(self, class: Size, fewer: Size, more: Size) {
+  require class < @classes.size and fewer <= more
+
+  claim @max_pages(class, fewer) <= @max_pages(class, more)
+  claim more <= @max_pages(class, more) * @objects_per_page(class)
 }
 
 // However a class's objects are spread over its pages, they're within `max_pages` as long as no

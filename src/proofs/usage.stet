@@ -253,3 +253,45 @@ proof fn State.count_all(self) {
   all_are_owned(@pages.class_of, 0, @classes.size)
   all_are_owned(@objects.class_of, 0, @classes.size)
 }
+
+proof fn State.count_draining(self) {
+  require @is_balanced()
+
+  claim (@draining_pages > 0) == any class in @classes { class.draining.size > 0 }
+
+  if @pages.links.chain_of.find_where(is_draining_chain) is some(page) {
+    @pages.vacant_is_unchained(page)
+    prove @pages.links.chain_of[page] == draining_chain(@pages.class_of[page])
+    @pages.links.describe(@pages.links.chain_of[page])
+    prove @classes[@pages.class_of[page]].draining.size > 0
+  } else {
+    prove every index, class in @classes { class.draining.size == 0 } by {
+      @pages.links.describe(draining_chain(index))
+    }
+  }
+}
+
+// Each of the first classes is within its own budget, and one is short of its count of objects.
+proof fn Heap.sums_are_within(self, counts: [Size], short: Size, classes: Int) {
+  require counts.size == @layout.classes.size
+    and short < counts.size
+    and 0 <= classes <= counts.size
+  require @pending_moves() == 0
+  require every index, count in counts { @usage(index).objects + Int(index == short) <= count }
+  decreases classes
+
+  spec first = @state.classes[..classes]
+
+  claim first.sum(class => Int(class.object_count)) + Int(short < classes)
+    <= counts[..classes].sum()
+  claim first.sum(class => Int(class.page_count)) + Int(short < classes and @is_full(short))
+    <= @layout.budget_of_first(counts, classes)
+
+  if classes > 0 {
+    last = classes - 1
+    @sums_are_within(counts, short, last)
+    @layout.max_pages_grows(last, @usage(last).objects, counts[last])
+    prove @usage(last).pages + Int(last == short and @is_full(short))
+      <= @layout.max_pages(last, counts[last])
+  }
+}
