@@ -86,6 +86,8 @@ pub type Heap { pub readonly layout: Layout, pub readonly slice_size: SliceSize,
   claim every pub method {
     identical(@layout, old @layout) and @limits() == (old self).limits()
   }
+  claim every pub method except [write] { Memory.store never called }
+  claim every pub method except [free, step] { Memory.copy_part never called }
   claim every pub method except [allocate] { @state.has_no_new_page((old self).state) }
   claim every pub method except [free] { @state.has_moves_begun_of((old self).state) }
   claim every pub method {
