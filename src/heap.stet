@@ -1,6 +1,6 @@
 // The calls that users make, and what each one promises.
 
-part state, moves, proofs/sound, proofs/balanced, proofs/counts, proofs/usage
+part terms, state, moves, proofs/sound, proofs/balanced, proofs/counts, proofs/usage
 
 import ./layout { Layout, Tolerance, max_pages_is_enough }
 import ./links { Capacity, Chain, Id, Links, no_chain }
@@ -86,13 +86,16 @@ pub type Heap { pub readonly layout: Layout, pub readonly slice_size: SliceSize,
   claim every pub method {
     identical(@layout, old @layout) and @limits() == (old self).limits()
   }
+  // Only `write` stores a caller's bytes, and only `free` and `step` copy an object's.
   claim every pub method except [write] { Memory.store never called }
   claim every pub method except [free, step] { Memory.copy_part never called }
+  // Only `allocate` gives a class a page, and only `free` begins a move.
   claim every pub method except [allocate] { @state.has_no_new_page((old self).state) }
   claim every pub method except [free] { @state.has_moves_begun_of((old self).state) }
   claim every pub method {
     if (old self).is_within_tolerance() { @is_within_tolerance() }
   }
+  // A freed handle never refers to anything again.
   claim every pub method {
     every handle: Handle {
       if (old self).has_expired(handle) { @has_expired(handle) }
@@ -167,7 +170,7 @@ pub fn Heap.free(edit self, handle: Handle) fails AccessError {
   claim Memory.copy_part.calls.size <= 1
   claim before Memory.copy_part(size: size) { size <= old @slice_size }
   claim fails == not (old self).has(handle)
-  claim if fails { identical(self, old self) }
+  claim if fails { fails :stale_handle and identical(self, old self) }
   claim not @has(handle)
   claim if succeeds { @has_expired(handle) }
   claim every other: Handle { other == handle or @has(other) == (old self).has(other) }
@@ -219,7 +222,11 @@ pub fn Heap.step(edit self) {
 }
 
 // The number of moves, in all classes, that are waiting for more calls of `step`.
-pub fn Heap.pending_moves(self) -> Size { @state.queue.size }
+pub fn Heap.pending_moves(self) -> Size {
+  claim never panics
+
+  @state.queue.size
+}
 
 pub fn Heap.has(self, handle: Handle) -> Bool {
   claim never panics
@@ -308,55 +315,11 @@ pub fn Heap.usage(self, class: Size) -> Usage {
 
 // The number of pages that belong to no class.
 pub fn Heap.free_pages(self) -> Size {
+  claim never panics
   claim result + @state.classes.sum(class => Int(class.page_count)) == @limits().pages
 
   proof @state.count_all()
   @state.pages.vacancies
-}
-
-// The limits that the heap was made with.
-pub spec fn Heap.limits(self) -> Limits {
-  Limits {
-    pages: @state.pages.values.size - 1,
-    objects: @state.objects.values.size - 1,
-    slice_size: @slice_size,
-  }
-}
-
-// The number of objects in each of a class's pages that has any.
-pub spec fn Heap.fills(self, class: Int) -> [Int] { @state.fills(class, @state.pages.values.size) }
-
-// What an object holds, or none if the handle refers to nothing. It's what `bytes` returns.
-pub spec fn Heap.contents(self, handle: Handle) -> [u8]? {
-  id = @state.find(handle) else return none
-  @state.contents.get(Int(id))
-}
-
-// No other object has come, gone or changed.
-pub spec fn Heap.keeps_others(self, was: Heap, handle: Handle) -> Bool {
-  every other: Handle { other == handle or @contents(other) == was.contents(other) }
-}
-
-// Why an object of this class can't be allocated now, if it can't.
-pub spec fn Heap.refusal(self, class: Size) -> AllocateError? {
-  require class < @layout.classes.size
-
-  if @object_count() == @limits().objects { return :too_many_objects }
-  if not @is_full(class) or @free_pages() > 0 { return none }
-  if any other in @state.classes { other.draining.size > 0 } {
-    :pages_draining
-  } else {
-    :out_of_pages
-  }
-}
-
-pub spec fn Heap.object_count(self) -> Int { @state.classes.sum(class => Int(class.object_count)) }
-
-// Whether a class has an object for each slot of each of its pages.
-pub spec fn Heap.is_full(self, class: Size) -> Bool {
-  require class < @layout.classes.size
-
-  @usage(class).objects == @usage(class).pages * @layout.objects_per_page(class)
 }
 
 // In a heap with the pages that `page_budget` gives for some counts of objects, and no move
@@ -372,50 +335,4 @@ pub proof fn budget_is_enough(heap: Heap, counts: [Size], class: Size) {
 
   heap.state.count_all()
   heap.sums_are_within(counts, class, counts.size)
-}
-
-pub spec fn Heap.is_in(self, handle: Handle, class: Int) -> Bool {
-  @contents(handle) is some(bytes) and @layout.is_class_of(bytes.size, class)
-}
-
-// Whether freeing this object would leave its page partly used, and make that one too many.
-pub spec fn Heap.would_exceed_tolerance(self, handle: Handle) -> Bool {
-  id = @state.find(handle) else return false
-  class = @state.objects.class_of[Int(id)]
-  fill = @state.objects_in(@state.page_of(@state.objects.at(id)))
-  fill == @layout.objects_per_page(class)
-    and fill > 1
-    and @usage(class).partial_pages + 1 > @layout.classes[class].tolerance
-}
-
-// Whether an object that's in both heaps is at another address, or is on its way to one.
-pub spec fn Heap.has_moved(self, was: Heap, handle: Handle) -> Bool {
-  @home(handle) is some(now) and was.home(handle) is some(before) and now != before
-}
-
-// The address where an object's record says that it is, or that it's going.
-spec fn Heap.home(self, handle: Handle) -> Int? {
-  opaque
-
-  claim result
-      == if @state.find(handle) is some(id) { @state.homes.get(Int(id)) } else { none } by {
-    if @state.find(handle) is some(id) { @state.page_is_chain(Int(id)) }
-  }
-
-  id = @state.find(handle) else return none
-  @state.home_of(@state.objects.at(id))
-}
-
-pub spec fn Heap.bytes_left_in_oldest_move(self) -> Int { @state.bytes_left_in_oldest_move() }
-
-pub spec fn Heap.is_within_tolerance(self) -> Bool {
-  @state.classes.size == @layout.classes.size and every index, class in @state.classes {
-    class.partial.size <= class.tolerance and class.tolerance == @layout.classes[index].tolerance
-  }
-}
-
-// Whether a handle refers to nothing, and can't be given out from now on.
-pub spec fn Heap.has_expired(self, handle: Handle) -> Bool {
-  id = @state.objects.id_at(handle.index) else return true
-  u64(handle.serial) <= u64(@state.objects.at(id).serial) and not @has(handle)
 }

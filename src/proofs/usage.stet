@@ -2,51 +2,6 @@
 
 part of heap
 
-// The page that an object's record says it's in, or is going to.
-spec fn State.page_of(self, object: Object) -> Int { @home_of(object) / @memory.page_size + 1 }
-
-spec fn State.home_of(self, object: Object) -> Int {
-  address = object.place.address()
-  if object.place.is_moving() and @moves.values.get(address) is some(move) {
-    move.target
-  } else {
-    address
-  }
-}
-
-// This is counted from the objects' own addresses, and not from any chain or counter.
-spec fn State.objects_in(self, page: Int) -> Int {
-  opaque
-
-  @objects.values.count(object => object.serial.is_in_use() and @page_of(object) == page)
-}
-
-spec fn State.objects_of(self, class: Int) -> Int {
-  opaque
-
-  range_list(0, @contents.size).count(id => {
-    @objects.values.get(id) is some(object)
-      and object.serial.is_in_use()
-      and @contents.get(id) is some(bytes)
-      and @layout.is_class_of(bytes.size, class)
-  })
-}
-
-// The number of objects in each of a class's pages that has any, among the first pages.
-spec fn State.fills(self, class: Int, pages: Int) -> [Int] {
-  decreases pages
-
-  if pages <= 1 { return [] }
-  fill = @objects_in(pages - 1)
-  @fills(class, pages - 1)
-    + if @pages.class_of.get(pages - 1) == class and fill > 0 { [fill] } else { [] }
-}
-
-spec fn State.bytes_left_in_oldest_move(self) -> Int {
-  move = @moves.values.get(u32(@queue.front)) else return 0
-  if @queue.size == 0 { 0 } else { move.size - move.copied }
-}
-
 proof fn State.must_move_is_real(self, id: Int) {
   require @is_sound() and @objects.has(id)
 

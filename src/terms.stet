@@ -1,0 +1,141 @@
+// The terms that the heap's claims use.
+
+part of heap
+
+// The limits that the heap was made with.
+pub spec fn Heap.limits(self) -> Limits {
+  Limits {
+    pages: @state.pages.values.size - 1,
+    objects: @state.objects.values.size - 1,
+    slice_size: @slice_size,
+  }
+}
+
+// The number of objects in each of a class's pages that has any.
+pub spec fn Heap.fills(self, class: Int) -> [Int] { @state.fills(class, @state.pages.values.size) }
+
+// What an object holds, or none if the handle refers to nothing. It's what `bytes` returns.
+pub spec fn Heap.contents(self, handle: Handle) -> [u8]? {
+  id = @state.find(handle) else return none
+  @state.contents.get(Int(id))
+}
+
+// No other object has come, gone or changed.
+pub spec fn Heap.keeps_others(self, was: Heap, handle: Handle) -> Bool {
+  every other: Handle { other == handle or @contents(other) == was.contents(other) }
+}
+
+// Why an object of this class can't be allocated now, if it can't.
+pub spec fn Heap.refusal(self, class: Size) -> AllocateError? {
+  require class < @layout.classes.size
+
+  if @object_count() == @limits().objects { return :too_many_objects }
+  if not @is_full(class) or @free_pages() > 0 { return none }
+  if any other in @state.classes { other.draining.size > 0 } {
+    :pages_draining
+  } else {
+    :out_of_pages
+  }
+}
+
+pub spec fn Heap.object_count(self) -> Int { @state.classes.sum(class => Int(class.object_count)) }
+
+// Whether a class has an object for each slot of each of its pages.
+pub spec fn Heap.is_full(self, class: Size) -> Bool {
+  require class < @layout.classes.size
+
+  @usage(class).objects == @usage(class).pages * @layout.objects_per_page(class)
+}
+
+// Whether a handle refers to an object whose size belongs in this class.
+pub spec fn Heap.is_in(self, handle: Handle, class: Int) -> Bool {
+  @contents(handle) is some(bytes) and @layout.is_class_of(bytes.size, class)
+}
+
+// Whether freeing this object would leave its page partly used, and make that one too many.
+pub spec fn Heap.would_exceed_tolerance(self, handle: Handle) -> Bool {
+  id = @state.find(handle) else return false
+  class = @state.objects.class_of[Int(id)]
+  fill = @state.objects_in(@state.page_of(@state.objects.at(id)))
+  fill == @layout.objects_per_page(class)
+    and fill > 1
+    and @usage(class).partial_pages + 1 > @layout.classes[class].tolerance
+}
+
+// Whether an object that's in both heaps is at another address, or is on its way to one.
+pub spec fn Heap.has_moved(self, was: Heap, handle: Handle) -> Bool {
+  @home(handle) is some(now) and was.home(handle) is some(before) and now != before
+}
+
+// The address where an object's record says that it is, or that it's going.
+spec fn Heap.home(self, handle: Handle) -> Int? {
+  opaque
+
+  claim result
+      == if @state.find(handle) is some(id) { @state.homes.get(Int(id)) } else { none } by {
+    if @state.find(handle) is some(id) { @state.page_is_chain(Int(id)) }
+  }
+
+  id = @state.find(handle) else return none
+  @state.home_of(@state.objects.at(id))
+}
+
+pub spec fn Heap.bytes_left_in_oldest_move(self) -> Int { @state.bytes_left_in_oldest_move() }
+
+pub spec fn Heap.is_within_tolerance(self) -> Bool {
+  @state.classes.size == @layout.classes.size and every index, class in @state.classes {
+    class.partial.size <= class.tolerance and class.tolerance == @layout.classes[index].tolerance
+  }
+}
+
+// Whether a handle refers to nothing, and can't be given out from now on.
+pub spec fn Heap.has_expired(self, handle: Handle) -> Bool {
+  id = @state.objects.id_at(handle.index) else return true
+  u64(handle.serial) <= u64(@state.objects.at(id).serial) and not @has(handle)
+}
+
+// The page that an object's record says it's in, or is going to.
+spec fn State.page_of(self, object: Object) -> Int { @home_of(object) / @memory.page_size + 1 }
+
+spec fn State.home_of(self, object: Object) -> Int {
+  address = object.place.address()
+  if object.place.is_moving() and @moves.values.get(address) is some(move) {
+    move.target
+  } else {
+    address
+  }
+}
+
+// This is counted from the objects' own addresses, and not from any chain or counter.
+spec fn State.objects_in(self, page: Int) -> Int {
+  opaque
+
+  @objects.values.count(object => object.serial.is_in_use() and @page_of(object) == page)
+}
+
+// The number of objects whose sizes belong in this class.
+spec fn State.objects_of(self, class: Int) -> Int {
+  opaque
+
+  range_list(0, @contents.size).count(id => {
+    @objects.values.get(id) is some(object)
+      and object.serial.is_in_use()
+      and @contents.get(id) is some(bytes)
+      and @layout.is_class_of(bytes.size, class)
+  })
+}
+
+// The number of objects in each of a class's pages that has any, among the first pages.
+spec fn State.fills(self, class: Int, pages: Int) -> [Int] {
+  decreases pages
+
+  if pages <= 1 { return [] }
+  fill = @objects_in(pages - 1)
+  @fills(class, pages - 1)
+    + if @pages.class_of.get(pages - 1) == class and fill > 0 { [fill] } else { [] }
+}
+
+spec fn State.bytes_left_in_oldest_move(self) -> Int {
+  move = @moves.values.get(u32(@queue.front)) else return 0
+  if @queue.size == 0 { 0 } else { move.size - move.copied }
+}
