@@ -150,8 +150,6 @@ pub fn Heap.allocate(edit self, size: Size) -> Handle fails AllocateError {
     @state.count_draining()
     prove every class in 0..@layout.classes.size {
       @layout.is_class_of(size, class) == (class == class_index)
-    } by {
-      @layout.has_one_class(size, class, class_index)
     }
   }
 
@@ -298,7 +296,6 @@ pub fn Heap.usage(self, class: Size) -> Usage {
   proof {
     @state.objects_are_real(class)
     @state.count_class(class)
-    @state.count_room(class)
     max_pages_is_enough(@layout, class, @state.classes[class].object_count, fills)
   }
 
@@ -333,6 +330,5 @@ pub proof fn budget_is_enough(heap: Heap, counts: [Size], class: Size) {
 
   claim heap.refusal(class) is none
 
-  heap.state.count_all()
   heap.sums_are_within(counts, class, counts.size)
 }

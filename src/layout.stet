@@ -76,11 +76,8 @@ pub fn Layout.new(page_size: ByteSize, classes: [SizeClass]) -> Layout fails Lay
   }
 
   var granule_bits = 31
-  for index, class in classes {
+  for class in classes {
     invariant 0 <= granule_bits < 32
-    invariant every earlier in classes[..index] {
-      granule_bits <= u32(earlier.size).trailing_zeros()
-    }
 
     granule_bits = min(granule_bits, u32(class.size).trailing_zeros())
   }
@@ -91,6 +88,7 @@ pub fn Layout.new(page_size: ByteSize, classes: [SizeClass]) -> Layout fails Lay
 
   var class_by_granules = List<u32>()
   for index, class in classes {
+    // The table is complete for the classes so far.
     invariant is_table_of(class_by_granules, classes[..index], granule_bits)
 
     class_by_granules.grow_to((class.size >> granule_bits) + 1, u32(index))
@@ -104,12 +102,6 @@ pub fn Layout.class_of(self, size: Size) -> Size? {
   claim never panics
   claim (result is none) == (size > @classes[@classes.size - 1].size)
   claim if result is some(class) { @is_class_of(size, class) }
-
-  prove every class in @classes {
-    (size <= class.size) == (((size - 1) >> @granule_bits) + 1 <= class.size >> @granule_bits)
-  } by {
-    granules_compare(size, class.size, @granule_bits)
-  }
 
   granules = ((size - 1) >> @granule_bits) + 1
   Size(try @class_by_granules.get(granules))
@@ -153,11 +145,7 @@ pub fn Layout.page_budget(self, counts: [Size]) -> Int {
   claim result == @budget_of_first(counts, counts.size)
 
   var pages = 0
-  for class, count in counts {
-    invariant pages == @budget_of_first(counts, class)
-
-    pages += @max_pages(class, count)
-  }
+  for class, count in counts { pages += @max_pages(class, count) }
 
   pages
 }
@@ -206,10 +194,6 @@ proof fn fewest_objects(fills: [Int], per_page: Size) {
   if fills.size > 0 { fewest_objects(fills[..fills.size - 1], per_page) }
 }
 
-pub proof fn Layout.has_one_class(self, size: Int, a: Int, b: Int) {
-  claim if @is_class_of(size, a) and @is_class_of(size, b) { a == b }
-}
-
 pub proof fn Layout.larger_is_fewer(self, smaller: Size, larger: Size) {
   require smaller <= larger < @classes.size
 
@@ -219,11 +203,5 @@ pub proof fn Layout.larger_is_fewer(self, smaller: Size, larger: Size) {
 proof fn trailing_zeros_divide(size: u32, bits: Int) {
   require 0 <= bits < 32 and bits <= size.trailing_zeros()
 
-  claim size % (1 << bits) == 0 by { cases bits }
-}
-
-proof fn granules_compare(size: Size, limit: ByteSize, bits: Int) {
-  require 0 <= bits < 32 and limit % (1 << bits) == 0
-
-  claim (size <= limit) == (((size - 1) >> bits) + 1 <= limit >> bits) by { cases bits }
+  claim size % (1 << bits) == 0
 }

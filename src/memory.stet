@@ -135,7 +135,6 @@ pub inline fn Memory.release_slot(
   start = (Int(page) - 1) * @page_size
   proof @describe(address)
   free_slots.push(edit @bytes[start..], u32(address - start))
-  prove is_same_outside(@bytes, old @bytes, address, was.slot_size)
   prove @bytes.load_le32(address) == was.free_slots.first
   @formats =
     proof_only(@formats.with_item_at(page, Format { ..was, taken: was.taken - 1, free_slots }))
@@ -149,7 +148,6 @@ pub inline fn Memory.load(self, slot: Address, size: u32) -> [u8] {
   claim never panics
   claim result == @contents[slot][..size]
 
-  proof @describe(slot)
   @bytes[slot..slot + size]
 }
 
@@ -185,7 +183,6 @@ pub inline fn Memory.page_at(self, slot: Address) -> u32 {
   claim never panics
   claim result == @page_of[slot]
 
-  proof @describe(slot)
   u32(slot / @page_size + 1)
 }
 

@@ -27,7 +27,6 @@ inline fn State.step(edit self) {
     @queue.size == max(old @queue.size - 1, 0)
   }
 
-  proof @queue_links.describe(queue_chain)
   move = @queue.first() else return
   @copy_slice(move)
   if @moves.at(move).copied == @moves.at(move).size { @finish_move(move) }

@@ -34,7 +34,6 @@ pub fn Pool.new(capacity: Capacity, chain_count: Size, blank: T) -> Pool<T> {
 
   var links = Links<T>.new(capacity, chain_count)
   for number in 1..capacity {
-    invariant links.are_empty(chain_count) and links.by_id.size == capacity + 1
     invariant every id in 1..capacity + 1 {
       u32(links.by_id[id].next) == if id < number { id + 1 } else { 0 }
     }
@@ -146,12 +145,6 @@ pub spec fn Pool.has_relinked(
     and identical(@values, was.values)
     and @class_of == was.class_of
     and @vacancies == was.vacancies
-}
-
-pub proof fn Pool.vacant_is_unchained(self, id: Int) {
-  require 0 <= id < @class_of.size
-
-  claim if @class_of[id] == vacant { @links.chain_of[id] == no_chain }
 }
 
 spec fn is_stacked<T>(stack: [Int], links: Links<T>, class_of: [Int]) -> Bool {

@@ -100,7 +100,6 @@ fn State.new(layout: Layout, limits: Limits) -> State {
     holders: proof_only(range_list(0, limits.pages * layout.page_size).map(_ => nobody)),
   }
 
-  prove state.has_its_shape()
   prove state.classes_are_sound()
   prove state.pages_are_sound()
   prove state.objects_are_sound() and state.moves_are_sound()

@@ -10,8 +10,6 @@ proof fn State.must_move_is_real(self, id: Int) {
   claim page == @page_of(@objects.values[id]) and @objects_in(page) == @tallies().residents[page]
   claim every class in 0..@classes.size {
     @layout.is_class_of(@contents[id].size, class) == (class == @objects.class_of[id])
-  } by {
-    @layout.has_one_class(@contents[id].size, class, @objects.class_of[id])
   }
 
   @page_is_chain(id)
@@ -48,19 +46,12 @@ proof fn State.residents_are_real(self, page: Int) {
     @objects.links.chain_of,
     page,
   )
-  @objects.links.describe(page)
 }
 
 proof fn State.objects_are_real(self, class: Int) {
   require @is_sound() and 0 <= class < @classes.size
 
   claim @objects_of(class) == @classes[class].object_count
-
-  prove every id, owner in @objects.class_of {
-    owner == vacant or @layout.is_class_of(@contents[id].size, class) == (owner == class)
-  } by {
-    @layout.has_one_class(@contents[id].size, class, owner)
-  }
 
   counts_agree(range_list(0, @contents.size), id => {
     @objects.values.get(id) is some(object)
@@ -96,8 +87,6 @@ proof fn State.count_page(self, class: Int, page: Int) {
   claim if is_owned and fill == 0 { @moves.links.chain_of.count_of(page) > 0 }
 
   @residents_are_real(page)
-  @objects.links.describe(page)
-  @moves.links.describe(page)
 }
 
 proof fn State.count_pages(self, class: Int, pages: Int) {
@@ -198,8 +187,6 @@ proof fn State.count_all(self) {
   claim @classes.sum(class => Int(class.object_count)) + @objects.vacancies + 1
     == @objects.values.size
 
-  prove @classes.map(class => Int(class.page_count))
-    == range_list(0, @classes.size).map(class => @pages.class_of.count_of(class))
   prove @classes.map(class => Int(class.object_count))
     == range_list(0, @classes.size).map(class => @objects.class_of.count_of(class))
 
@@ -215,8 +202,6 @@ proof fn State.count_draining(self) {
   claim (@draining_pages > 0) == any class in @classes { class.draining.size > 0 }
 
   if @pages.links.chain_of.find_where(is_draining_chain) is some(page) {
-    @pages.vacant_is_unchained(page)
-    prove @pages.links.chain_of[page] == draining_chain(@pages.class_of[page])
     @pages.links.describe(@pages.links.chain_of[page])
     prove @classes[@pages.class_of[page]].draining.size > 0
   } else {
