@@ -12,6 +12,7 @@
 5. No call does more work because the heap is larger, fuller or older, and no free or step copies more than one slice.
 6. A freed object's handle never reaches anything again, and a call that's refused changes nothing.
 7. No page or handle is ever lost: what I free can be used again, by any class.
+8. No valid call on a heap panics, in any time that a controller could run for.
 
 ## Other rules
 - Classes are listed from smallest to largest. Class and page sizes are from 4 bytes to just under 4 GiB, and no object spans pages.

@@ -48,17 +48,43 @@ Take a class with n objects, p slots to a page and tolerance k, and let j be the
 Beside its pages, a heap keeps 24 bytes for each object that its limits allow, and 44 for each page. If a class is larger than a slice, add up to 48 for each object, and if one is 65,534 bytes or larger, add 4. The layout has a table of 4 bytes for each size up to the largest class, in steps of the largest power of two that divides every class's size.
 
 ## What's proved
-These hold for every call that returns.
-- A `free` or a `step` moves at most one slice of bytes, and a `write` stores your bytes at most twice. Those three, `allocate` and `bytes` always end, and never allocate from the system.
-- The count of partly used pages that a class keeps never exceeds its tolerance.
-- A free begins at most one move, and none in a class whose count is below its tolerance.
-- Pages that keep a tolerance, with none empty, number at most `max_pages`. With tolerance one, that's the fewest possible.
-- A free is refused exactly when its handle refers to nothing, and it leaves other handles live. A freed handle never refers to anything again.
+These hold for any layout, any limits and any order of calls. The claims are in src/heap.stet, and the terms that they use are in src/terms.stet.
+
+**Your bytes**
+- `bytes` returns what was last written to an object, before, during and after a move. A `write` changes just the bytes that it names.
+- No `allocate`, `free`, `write` or `step` changes another object's size or bytes, or makes its handle stale. So objects never overlap.
+- A freed handle never refers to anything again, and a handle's 12 bytes read back as the same handle.
+
+**Memory**
+- `usage` gives a class's real counts of objects and of partly used pages, as counted from the objects' own sizes and addresses. Its other pages are full or draining.
+- No class exceeds its tolerance. Apart from draining pages, which never outnumber its pending moves, it has at most `max_pages`. With tolerance one and no move pending, it has exactly the fewest possible.
+- A class only takes a page when all of its own are full, which gives the bound for a program that never calls `step`.
+- Every page is either free or counted by one class, and a class with no objects has no pages.
+- Give a heap `page_budget(counts)` pages and room for that many objects. Then an allocation that keeps every class within its count is never refused, if no move is pending.
+
+**Moves**
+- A `free` begins a move exactly when its hole would give its class one more partly used page than it tolerates, and sends at most one object to a new place. No other call begins one.
+- A `step` finishes the move at the front of the queue, or gets a whole slice further with it.
+
+**Refusals**
+- An allocation gets the smallest class that holds it. It's refused exactly when it's too large, when the heap has its limit of objects, or when its class is full and no page is free, and it gives the right reason.
+- A `free`, `bytes` or `write` is refused exactly when its handle refers to nothing, or the write doesn't fit its object.
 - A call that's refused changes nothing.
-- A handle's bytes read back as the same handle.
+
+**Panics and work**
+- None of the calls in the table panics, whatever handle, size or offset it's given. There are two exceptions. `usage` needs a class that's in the layout. And `allocate` or `free` panics if a 64-bit counter runs out, which takes about 2^62 objects in one record, or 2^63 moves in one class.
+- `allocate`, `free`, `step`, `bytes` and `write` always end, and never allocate from the system.
+- A `free` or a `step` makes at most one copy, of at most a slice, and a `write` stores your bytes at most twice. That counts the calls of `Memory.copy_part` and `Memory.store`. That no other code copies is only tested.
+
+The proofs stop at startup: `Layout.new` and `Heap.new` are proved to give a valid layout and an empty heap if they return, but panic if the machine hasn't the memory. `max_pages` and `page_budget` aren't proved not to panic. Nothing stops a handle from another heap, or a made-up one, from matching a live object.
+
+The proofs are in layers. src/links.stet, src/pool.stet and src/memory.stet each keep their own rules. src/proofs/sound.stet says what holds between any two of the heap's helpers, and src/proofs/balanced.stet what also holds between calls. The `ProofOnly` fields that they use are never worked out, and none is kept for each object or page. A program that imports the package proves some of its claims again when it's released, which adds about half a minute the first time.
 
 ## What's only tested
-That objects keep their bytes through moves and never overlap, that the heap's counts match its real pages, that a class at its tolerance only moves an object for a hole in a full page, the two bounds for pending moves, which allocations, reads and writes are refused, and that no page is lost. tests/ checks these against a plain model after every call, and compares the heap's counts, refusals and bytes with those of a slow heap that makes the same choices. test/soak.stet runs 300,000 objects in exactly their budget of pages. That the calls have no loops is seen by reading the code, and isn't proved. Indexes and sums that the compiler can't prove safe are checked at run time, so a bug there would panic.
+- **The ceiling on work,** beyond the limits on copying. tests/no_loops.tests reads the source, and fails if a call on a heap can reach a loop, or a call of std that isn't on its short list. test/ceiling.stet times the same calls in a tiny heap and in five huge ones, and fails if they take a hundred times as long.
+- **The heap's choices:** which object moves, which page a new object gets, that moves finish oldest first, and that a free copies a whole first slice. tests/ compares the heap's counts, refusals and bytes with those of a slow heap that makes the same choices.
+
+tests/ also checks the proved rules against a plain model after every call, and test/soak.stet runs 300,000 objects in exactly their budget of pages. That `Heap.new` touches all of its memory is neither proved nor tested.
 
 ## Speed
 bench/main.stet frees objects at random and replaces them. These are its mean times on one x86-64 machine, with tolerance one and 256-byte slices. A large heap does the same work in each call, but waits for cache misses.
