@@ -1,0 +1,22 @@
+#!/bin/sh
+# Checks that no call on a new heap takes a page fault. Each heap gets a process of its own, since
+# memory that an earlier one had touched could hide a fault.
+set -e
+
+if [ ! -r /proc/self/stat ]; then
+  echo "this system has no count of page faults in /proc" > "$SKIP_FILE"
+  exit 0
+fi
+
+folder=$(mktemp -d)
+trap 'rm -r "$folder"' EXIT
+stet build test/touched/main.stet -o "$folder/touched"
+
+# The system can cause a fault at any time, but memory that's untouched causes one on every try.
+status=0
+for seed in $(seq 0 100); do
+  "$folder/touched" "$seed" > /dev/null || "$folder/touched" "$seed" > /dev/null ||
+    "$folder/touched" "$seed" || status=1
+done
+
+exit $status
