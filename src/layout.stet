@@ -1,5 +1,7 @@
 // How pages are divided among size classes, and how many pages a number of objects can take.
 
+import ./touched { touched_list }
+
 // A free slot holds the four-byte offset of the next one, which sets both ends of this range.
 pub type ByteSize = Int where 4 <= it < 1 << 32
 
@@ -86,10 +88,11 @@ pub fn Layout.new(page_size: ByteSize, classes: [SizeClass]) -> Layout fails Lay
     trailing_zeros_divide(u32(class.size), granule_bits)
   }
 
-  var class_by_granules = List<u32>()
+  // The first class's entries are zeros, which `grow_to` may leave unmapped.
+  var class_by_granules = touched_list((classes[0].size >> granule_bits) + 1, u32(0))
   for index, class in classes {
-    // The table is complete for the classes so far.
-    invariant is_table_of(class_by_granules, classes[..index], granule_bits)
+    // The table is complete for the classes so far, and always for the first.
+    invariant is_table_of(class_by_granules, classes[..max(index, 1)], granule_bits)
 
     class_by_granules.grow_to((class.size >> granule_bits) + 1, u32(index))
   }
