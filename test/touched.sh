@@ -10,7 +10,7 @@ fi
 
 folder=$(mktemp -d)
 trap 'rm -r "$folder"' EXIT
-stet build test/touched/main.stet -o "$folder/touched"
+stet build bench/page_faults.stet -o "$folder/touched"
 
 # The system can cause a fault at any time, but memory that's untouched causes one on every try.
 status=0

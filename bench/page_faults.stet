@@ -1,5 +1,6 @@
 // Draws a heap from the seed that it's given, and fails if its calls take a page fault. Each one is
-// a stall while the system maps memory that should have been touched at startup.
+// a stall while the system maps memory that should have been touched at startup. test/touched.sh
+// runs it.
 
 import compactfit { Handle, Heap, Layout, Limits, SizeClass }
 import io
@@ -20,7 +21,7 @@ const one_odd_class = Shape {
 fn any_shape(edit rng: random.Rng) -> Shape {
   var sizes: List<Int> = [4 + rng.below(4 << rng.below(18))]
   for _ in 0..rng.below(4) {
-    sizes.push(sizes[sizes.size - 1] + 1 + rng.below(1 << rng.below(16)))
+    sizes.push(sizes[sizes.size - 1] + 1 + rng.below(1 << rng.below(19)))
   }
 
   Shape {
@@ -46,12 +47,15 @@ fn faults_in<E>(work: fn() fails E) -> Int {
 // Asks for sizes from all over the layout, and then fills and empties the heap with each class.
 fn use_all_of(edit heap: Heap, edit handles: [Handle?]) {
   classes = heap.layout.classes.size
-  for size in 0..heap.layout.classes[classes - 1].size by 256 { heap.free(heap.allocate(size)) }
+  largest = heap.layout.classes[classes - 1].size
+  for size in 0..largest by 256 { heap.free(heap.allocate(size)) }
 
   for class in 0..classes {
     size = heap.layout.classes[class].size
-    count = heap.free_pages() * heap.layout.objects_per_page(class)
+    count = (heap.free_pages() - 1) * heap.layout.objects_per_page(class)
     for edit handle in handles[..count] {
+      // A page is left over for this, so that every record gets to hold the largest object too.
+      heap.free(heap.allocate(largest))
       fresh = heap.allocate(size)
       for offset in 0..size by 1024 { heap.write(fresh, offset, "x") }
       handle = fresh
@@ -72,7 +76,7 @@ fn use_all_of(edit heap: Heap, edit handles: [Handle?]) {
 
 fn Shape.new_heap(self) -> Heap {
   layout = Layout.new(@page_size, @classes)
-  pages = bytes_of_pages / @page_size
+  pages = bytes_of_pages / @page_size + 1
   objects = pages * layout.objects_per_page(0)
   Heap.new(layout, Limits { pages, objects, slice_size: @slice_size })
 }
