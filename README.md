@@ -37,7 +37,7 @@ demo/main.stet is a longer program, which spreads its steps over a controller's 
 | `write(handle, offset, bytes)` | Overwrites part of an object. | Your bytes, twice during a move |
 | `has(handle)`, `usage(class)`, `free_pages()` | Say what the heap holds. A class is named by its position in the layout. | Nothing |
 
-None of these has a loop or asks the system for memory. `Heap.new` takes and touches all of it, so call that at startup. A handle belongs to the heap that it came from, and `handle.to_bytes()` and `Handle.from_bytes` let you store one inside an object.
+None of these has a loop or asks the system for memory. `Layout.new` and `Heap.new` take and touch all of it, so call those at startup. A handle belongs to the heap that it came from, and `handle.to_bytes()` and `Handle.from_bytes` let you store one inside an object.
 
 ## How much memory it takes
 Take a class with n objects, p slots to a page and tolerance k, and let j be the smaller of k and n.
@@ -74,17 +74,18 @@ These hold for any layout, any limits and any order of calls. The claims are in 
 **Panics and work**
 - None of the calls in the table panics, whatever handle, size or offset it's given. There are two exceptions. `usage` needs a class that's in the layout. And `allocate` or `free` panics if a 64-bit counter runs out, which takes about 2^62 objects in one record, or 2^63 moves in one class.
 - `allocate`, `free`, `step`, `bytes` and `write` always end, and never allocate from the system.
-- A `free` or a `step` makes at most one copy, of at most a slice, and a `write` stores your bytes at most twice. That counts the calls of `Memory.copy_part` and `Memory.store`. That no other code copies is only tested.
+- Every call in the table has a ceiling on its work, in Stet's model of *steps*. A step is one turn of a loop, or 16 bytes that are copied or compared. A `free` or a `step` takes at most those of one copy of a slice, and a `write` at most those of two copies of your bytes. The other calls take none.
 
 The proofs stop at startup: `Layout.new` and `Heap.new` are proved to give a valid layout and an empty heap if they return, but panic if the machine hasn't the memory. `max_pages` and `page_budget` aren't proved not to panic. Nothing stops a handle from another heap, or a made-up one, from matching a live object.
 
 The proofs are in layers. src/links.stet, src/pool.stet and src/memory.stet each keep their own rules. src/proofs/sound.stet says what holds between any two of the heap's helpers, and src/proofs/balanced.stet what also holds between calls. The `ProofOnly` fields that they use are never worked out, and none is kept for each object or page. A program that imports the package proves some of its claims again when it's released, which adds about half a minute the first time.
 
 ## What's only tested
-- **The ceiling on work,** beyond the limits on copying. tests/no_loops.tests reads the source, and fails if a call on a heap can reach a loop, or a call of std that isn't on its short list. test/ceiling.stet times the same calls in a tiny heap and in five huge ones, and fails if they take a hundred times as long.
+- **That few steps mean little time.** test/ceiling.stet times the same calls in a tiny heap and in five huge ones, and fails if they take a hundred times as long. tests/no_loops.tests looks for loops in the source, without the model of steps.
+- **That all memory is touched at startup.** On Linux, test/touched.sh fills and empties heaps of 101 layouts, and fails if a call takes a page fault. Memory isn't locked, so a system with swap can still take it back.
 - **The heap's choices:** which object moves, which page a new object gets, that moves finish oldest first, and that a free copies a whole first slice. tests/ compares the heap's counts, refusals and bytes with those of a slow heap that makes the same choices.
 
-tests/ also checks the proved rules against a plain model after every call, and test/soak.stet runs 300,000 objects in exactly their budget of pages. That `Heap.new` touches all of its memory is neither proved nor tested.
+tests/ also checks the proved rules against a plain model after every call, and test/soak.stet runs 300,000 objects in exactly their budget of pages.
 
 ## Speed
 bench/main.stet frees objects at random and replaces them. These are its mean times on one x86-64 machine, with tolerance one and 256-byte slices. A large heap does the same work in each call, but waits for cache misses.
