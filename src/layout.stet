@@ -130,14 +130,28 @@ pub fn Layout.objects_per_page(self, class: Size) -> Size {
 pub fn Layout.max_pages(self, class: Size, objects: Size) -> Size {
   require class < @classes.size
 
-  // With tolerance one, the objects fit in that many pages and in no fewer.
   spec per_page = @objects_per_page(class)
 
+  claim never panics
+
+  // With tolerance one, the objects fit in that many pages and in no fewer.
   claim if @classes[class].tolerance == 1 { (result - 1) * per_page < objects <= result * per_page }
+
+  // With any tolerance, it's the most pages that there are enough objects for.
+  claim @objects_to_occupy(class, result) <= objects < @objects_to_occupy(class, result + 1)
 
   // At worst, each partly used page has a single object.
   partial = min(@classes[class].tolerance, objects)
   partial + (objects - partial) / @objects_per_page(class)
+}
+
+// The fewest objects that can keep this many of a class's pages in use: one in each page that may
+// be partly used, and enough to fill the rest.
+pub spec fn Layout.objects_to_occupy(self, class: Size, pages: Int) -> Int {
+  require class < @classes.size
+
+  full = max(pages - @classes[class].tolerance, 0)
+  pages - full + full * @objects_per_page(class)
 }
 
 // Returns the most pages that a whole heap uses when no move is pending, given a count of objects
