@@ -58,13 +58,14 @@ These hold for any layout, any limits and any order of calls. The claims are in 
 **Memory**
 - `usage` gives a class's real counts of objects and of partly used pages, as counted from the objects' own sizes and addresses. Its other pages are full or draining.
 - No class exceeds its tolerance. Apart from draining pages, which never outnumber its pending moves, it has at most `max_pages`. With tolerance one and no move pending, it has exactly the fewest possible.
+- `max_pages` is the most pages that so many objects could occupy within the tolerance, and no more.
 - A class only takes a page when all of its own are full, which gives the bound for a program that never calls `step`.
 - Every page is either free or counted by one class, and a class with no objects has no pages.
 - Give a heap `page_budget(counts)` pages and room for that many objects. Then an allocation that keeps every class within its count is never refused, if no move is pending.
 
 **Moves**
-- A `free` begins a move exactly when its hole would give its class one more partly used page than it tolerates, and sends at most one object to a new place. No other call begins one.
-- A `step` finishes the move at the front of the queue, or gets a whole slice further with it.
+- A `free` begins a move exactly when its hole would give its class one more partly used page than it tolerates, and sends at most one object to a new place. No other call adds a pending move, and an `allocate` only changes where an object is going when it calls one off.
+- A `step` finishes the move at the front of the queue, or gets a whole slice further with it. A `write` never sets that move back.
 
 **Refusals**
 - An allocation gets the smallest class that holds it. It's refused exactly when it's too large, when the heap has its limit of objects, or when its class is full and no page is free, and it gives the right reason.

@@ -93,6 +93,7 @@ pub type Heap { pub readonly layout: Layout, pub readonly slice_size: SliceSize,
   // Only `allocate` gives a class a page, and only `free` begins a move.
   claim every pub method except [allocate] { @state.has_no_new_page((old self).state) }
   claim every pub method except [free] { @state.has_moves_begun_of((old self).state) }
+  claim every pub method except [free] { @pending_moves() <= (old self).pending_moves() }
   claim every pub method {
     if (old self).is_within_tolerance() { @is_within_tolerance() }
   }
@@ -127,6 +128,11 @@ pub fn Heap.allocate(edit self, size: Size) -> Handle fails AllocateError {
   }
 
   claim if succeeds { @contents(result) is some(bytes) and bytes.size == size }
+
+  // It only changes where an object is going when it calls off a move.
+  claim every other: Handle {
+    if @has_moved(old self, other) { @pending_moves() == (old self).pending_moves() - 1 }
+  }
 
   // It's only refused for want of room, and a class only takes a page when all of its own are full.
   claim (fails :too_large) == every class in @layout.classes { size > class.size }
@@ -273,6 +279,11 @@ pub fn Heap.write(edit self, handle: Handle, offset: Int, bytes: [u8]) fails Acc
     some(was) =>
       succeeds and @contents(handle) == was[..offset] + bytes + was[offset + bytes.size..]
   }
+
+  // No object moves, and no amount of writing can keep a move from finishing.
+  claim every other: Handle { not @has_moved(old self, other) }
+  claim @pending_moves() == (old self).pending_moves()
+    and @bytes_left_in_oldest_move() == (old self).bytes_left_in_oldest_move()
 
   @state.write(@state.find(handle) else fail :stale_handle, offset, bytes)
 }

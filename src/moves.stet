@@ -253,6 +253,7 @@ fn State.undo_move(edit self, id: Id<Move>) -> Slot {
   claim never panics
   claim @follows(old self) and @is_hole(result, (old @moves.class_of)[Int(id)])
   claim result.address == was.target and @is_at_rest(was.object)
+  claim @queue.size == old @queue.size - 1
   claim @tallies()
     == (old self).tallies()
       .add_residents(from, 1)

@@ -121,6 +121,12 @@ inline fn State.allocate(edit self, class_index: Size, size: Size) -> Handle fai
     }
   }
 
+  claim if succeeds {
+    @queue.size == old @queue.size - 1
+      or (@queue.size == old @queue.size
+        and @homes == (old @homes).with_item_at(result.index, @homes[result.index]))
+  }
+
   claim if fails { identical(self, old self) }
   claim (fails :too_many_objects) == (old @objects.vacancies == 0)
   claim if old @objects.vacancies > 0 { fails == (is_full and old @pages.vacancies == 0) }
