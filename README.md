@@ -37,7 +37,7 @@ demo/main.stet is a longer program, which spreads its steps over a controller's 
 | `write(handle, offset, bytes)` | Overwrites part of an object. | Your bytes, twice during a move |
 | `has(handle)`, `usage(class)`, `free_pages()` | Say what the heap holds. A class is named by its position in the layout. | Nothing |
 
-None of these has a loop or asks the system for memory. `Layout.new` and `Heap.new` take and touch all of it, so call those at startup. A handle belongs to the heap that it came from, and `handle.to_bytes()` and `Handle.from_bytes` let you store one inside an object.
+None of these has a loop or asks the system for memory. `Layout.new` and `Heap.new` take and touch all of it, so call those at startup. A handle belongs to the heap that it came from, and `handle.to_bytes()` and `Handle.from_bytes` let you store one inside an object, in exactly 12 bytes.
 
 ## How much memory it takes
 Take a class with n objects, p slots to a page and tolerance k, and let j be the smaller of k and n.
@@ -45,7 +45,7 @@ Take a class with n objects, p slots to a page and tolerance k, and let j be the
 - **An object that's larger than `slice_size` moves in slices.** The free copies the first, and you call `step()` for each of the rest. Until then the move can hold one extra page, which is *draining* and isn't counted as partly used. If another class needs that page, its allocation fails with `:pages_draining`, and succeeds after enough steps.
 - **Even if you never call `step()`,** a class uses at most ⌈m / p⌉ pages, where m is the most objects that it has had at once.
 
-Beside its pages, a heap keeps 24 bytes for each object that its limits allow, and 44 for each page. If a class is larger than a slice, add up to 48 for each object, and if one is 65,534 bytes or larger, add 4. The layout has a table of 4 bytes for each size up to the largest class, in steps of the largest power of two that divides every class's size.
+Beside its pages, a heap keeps 24 bytes for each object that its limits allow, and 44 for each page. If a class is larger than a slice, add up to 48 for each object, and if one is 65,534 bytes or larger, add 4. The layout has a table of 4 bytes for each size up to the largest class, in steps of the largest power of two that divides every class's size. So a single odd size makes the table four times as large as the largest class.
 
 ## What's proved
 These hold for any layout, any limits and any order of calls. The claims are in src/heap.stet, and the terms that they use are in src/terms.stet.
@@ -73,11 +73,11 @@ These hold for any layout, any limits and any order of calls. The claims are in 
 - A call that's refused changes nothing.
 
 **Panics and work**
-- None of the calls in the table panics, whatever handle, size or offset it's given. There are two exceptions. `usage` needs a class that's in the layout. And `allocate` or `free` panics if a 64-bit counter runs out, which takes about 2^62 objects in one record, or 2^63 moves in one class.
+- None of the calls in the table panics, whatever handle or offset it's given. There are three exceptions. `usage` needs a class that's in the layout. `allocate` takes a `Size`, so passing an Int that's negative or over 2^56 panics in the caller: use `Size.of` on a number from outside. And `allocate` or `free` panics if a 64-bit counter runs out, which takes about 2^62 objects in one record, or 2^63 moves in one class.
 - `allocate`, `free`, `step`, `bytes` and `write` always end, and never allocate from the system.
 - Every call in the table has a ceiling on its work, in Stet's model of *steps*. A step is one turn of a loop, or 16 bytes that are copied or compared. A `free` or a `step` takes at most those of one copy of a slice, and a `write` at most those of two copies of your bytes. The other calls take none.
 
-The proofs stop at startup: `Layout.new` and `Heap.new` are proved to give a valid layout and an empty heap if they return, but panic if the machine hasn't the memory. `max_pages` and `page_budget` aren't proved not to panic. Nothing stops a handle from another heap, or a made-up one, from matching a live object.
+The proofs stop at startup: `Layout.new` and `Heap.new` are proved to give a valid layout and an empty heap if they return, but panic if the machine hasn't the memory. `page_budget` panics if its total overflows an Int, which takes counts far beyond any heap's. Nothing stops a handle from another heap, or a made-up one, from matching a live object.
 
 The proofs are in layers. src/links.stet, src/pool.stet and src/memory.stet each keep their own rules. src/proofs/sound.stet says what holds between any two of the heap's helpers, and src/proofs/balanced.stet what also holds between calls. The `ProofOnly` fields that they use are never worked out, and none is kept for each object or page. A program that imports the package proves some of its claims again when it's released, which adds about half a minute the first time.
 
