@@ -79,8 +79,6 @@ pub fn Layout.new(page_size: ByteSize, classes: [SizeClass]) -> Layout fails Lay
 
   var granule_bits = 31
   for class in classes {
-    invariant 0 <= granule_bits < 32
-
     granule_bits = min(granule_bits, u32(class.size).trailing_zeros())
   }
 

@@ -102,7 +102,6 @@ fn State.new(layout: Layout, limits: Limits) -> State {
 
   prove state.classes_are_sound()
   prove state.pages_are_sound()
-  prove state.objects_are_sound() and state.moves_are_sound()
   prove state.is_sound()
   state
 }

@@ -202,7 +202,6 @@ proof fn State.count_draining(self) {
   claim (@draining_pages > 0) == any class in @classes { class.draining.size > 0 }
 
   if @pages.links.chain_of.find_where(is_draining_chain) is some(page) {
-    @pages.links.describe(@pages.links.chain_of[page])
     prove @classes[@pages.class_of[page]].draining.size > 0
   } else {
     prove every index, class in @classes { class.draining.size == 0 } by {
