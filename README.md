@@ -75,14 +75,14 @@ These hold for any layout, any limits and any order of calls. The claims are in 
 **Panics and work**
 - None of the calls in the table panics, whatever handle or offset it's given. There are three exceptions. `usage` needs a class that's in the layout. `allocate` takes a `Size`, so passing an Int that's negative or over 2^56 panics in the caller: use `Size.of` on a number from outside. And `allocate` or `free` panics if a 64-bit counter runs out, which takes about 2^62 objects in one record, or 2^63 moves in one class.
 - `allocate`, `free`, `step`, `bytes` and `write` always end, and never allocate from the system.
-- Every call in the table has a ceiling on its work, in Stet's model of *steps*. A step is one turn of a loop, or 16 bytes that are copied or compared. A `free` or a `step` takes at most those of one copy of a slice, and a `write` at most those of two copies of your bytes. The other calls take none.
+- A `free` or a `step` makes at most one copy, of at most a slice, and a `write` stores your bytes at most twice. That counts the calls of `Memory.copy_part` and `Memory.store`. That no other code copies is only tested.
 
 The proofs stop at startup: `Layout.new` and `Heap.new` are proved to give a valid layout and an empty heap if they return, but panic if the machine hasn't the memory. `page_budget` panics if its total overflows an Int, which takes counts far beyond any heap's. Nothing stops a handle from another heap, or a made-up one, from matching a live object.
 
 The proofs are in layers. src/links.stet, src/pool.stet and src/memory.stet each keep their own rules. src/proofs/sound.stet says what holds between any two of the heap's helpers, and src/proofs/balanced.stet what also holds between calls. The `ProofOnly` fields that they use are never worked out, and none is kept for each object or page. A program that imports the package proves some of its claims again when it's released, which adds about half a minute the first time.
 
 ## What's only tested
-- **That few steps mean little time.** test/ceiling.stet times the same calls in a tiny heap and in five huge ones, and fails if they take a hundred times as long. tests/no_loops.tests looks for loops in the source, without the model of steps.
+- **The ceiling on work,** beyond the limits on copying. tests/no_loops.tests reads the source, and fails if a call on a heap can reach a loop, or a call of std that isn't on its short list. It can't see an operator that loops, such as `==` on two lists. test/ceiling.stet times the same calls in a tiny heap and in five huge ones, and fails if they take a hundred times as long.
 - **That all memory is touched at startup.** On Linux, test/touched.sh fills and empties heaps of 101 layouts, and fails if a call takes a page fault. Memory isn't locked, so a system with swap can still take it back.
 - **The heap's choices:** which object moves, which page a new object gets, that moves finish oldest first, and that a free copies a whole first slice. tests/ compares the heap's counts, refusals and bytes with those of a slow heap that makes the same choices.
 

@@ -2,7 +2,6 @@
 
 part terms, state, moves, proofs/sound, proofs/balanced, proofs/counts, proofs/usage
 
-import cost
 import ./layout { Layout, Tolerance, max_pages_is_enough }
 import ./links { Capacity, Chain, Id, Links, no_chain }
 import ./memory { Memory, no_page, overwritten }
@@ -119,7 +118,6 @@ pub fn Heap.new(take layout: Layout, limits: Limits) -> Heap {
 pub fn Heap.allocate(edit self, size: Size) -> Handle fails AllocateError {
   claim never panics except [counter_is_full]
   claim terminates
-  claim cost.steps() <= 0
   claim never allocates
   claim if fails { identical(self, old self) }
   claim if succeeds { @has(result) and not (old self).has_expired(result) }
@@ -172,7 +170,6 @@ pub fn Heap.free(edit self, handle: Handle) fails AccessError {
 
   claim never panics except [counter_is_full]
   claim terminates
-  claim cost.steps() <= old @slice_size / 16
   claim never allocates
   claim Memory.copy_part.calls.size <= 1
   claim before Memory.copy_part(size: size) { size <= old @slice_size }
@@ -211,7 +208,6 @@ pub fn Heap.free(edit self, handle: Handle) fails AccessError {
 pub fn Heap.step(edit self) {
   claim never panics
   claim terminates
-  claim cost.steps() <= old @slice_size / 16
   claim never allocates
   claim Memory.copy_part.calls.size <= 1
   claim before Memory.copy_part(size: size) { size <= old @slice_size }
@@ -232,14 +228,12 @@ pub fn Heap.step(edit self) {
 // The number of moves, in all classes, that are waiting for more calls of `step`.
 pub fn Heap.pending_moves(self) -> Size {
   claim never panics
-  claim cost.steps() <= 0
 
   @state.queue.size
 }
 
 pub fn Heap.has(self, handle: Handle) -> Bool {
   claim never panics
-  claim cost.steps() <= 0
   claim result == (@contents(handle) is not none)
 
   @state.find(handle) is not none
@@ -249,7 +243,6 @@ pub fn Heap.has(self, handle: Handle) -> Bool {
 pub fn Heap.bytes(self, handle: Handle) -> [u8] fails AccessError {
   claim never panics
   claim terminates
-  claim cost.steps() <= 0
   claim never allocates
   claim if @contents(handle) is some(bytes) {
     succeeds and result == bytes
@@ -267,7 +260,6 @@ pub fn Heap.bytes(self, handle: Handle) -> [u8] fails AccessError {
 pub fn Heap.write(edit self, handle: Handle, offset: Int, bytes: [u8]) fails AccessError {
   claim never panics
   claim terminates
-  claim cost.steps() <= 2 * (bytes.size / 16)
   claim never allocates
   claim if fails { identical(self, old self) }
   claim Memory.store.calls.size <= 2
@@ -296,7 +288,6 @@ pub fn Heap.usage(self, class: Size) -> Usage {
   spec tolerance = @layout.classes[class].tolerance
 
   claim never panics
-  claim cost.steps() <= 0
 
   // The counts are those of the real objects and pages.
   claim result.objects == @state.objects_of(class) and result.objects == fills.sum()
@@ -333,7 +324,6 @@ pub fn Heap.usage(self, class: Size) -> Usage {
 // The number of pages that belong to no class.
 pub fn Heap.free_pages(self) -> Size {
   claim never panics
-  claim cost.steps() <= 0
   claim result + @state.classes.sum(class => Int(class.page_count)) == @limits().pages
 
   proof @state.count_all()

@@ -18,7 +18,6 @@ inline fn State.step(edit self) {
   claim never panics
   claim Memory.copy_part.calls.size <= 1
   claim before Memory.copy_part(size: copied) { copied <= old @slice_size }
-  claim cost.steps() <= old @slice_size / 16
   claim @is_balanced() and @follows(old self) and @has_no_new_page(old self)
   claim @contents == old @contents
   claim if (old self).bytes_left_in_oldest_move() > @slice_size {
@@ -51,7 +50,6 @@ inline fn State.fill_hole(edit self, class_index: Size, hole: Slot) {
   claim never panics except [counter_is_full]
   claim Memory.copy_part.calls.size <= 1
   claim before Memory.copy_part(size: copied) { copied <= old @slice_size }
-  claim cost.steps() <= old @slice_size / 16
   claim @is_balanced() and @has_serials_of(old self, except: nobody) and @has_no_new_page(old self)
   claim @has_begun(old self, class_index, 1) and @has_moved_one(old self, class_index)
 
@@ -79,7 +77,6 @@ inline fn State.send(edit self, mover: Id<Object>, from: Id<Page>, hole: Slot) {
   claim never panics
   claim Memory.copy_part.calls.size <= 1
   claim before Memory.copy_part(size: copied) { copied <= old @slice_size }
-  claim cost.steps() <= old @slice_size / 16
   claim @follows(old self) and @homes == (old @homes).with_item_at(Int(mover), hole.address)
   claim has_holes(@tallies(), no_page, 0)
   claim @tallies().residents
@@ -132,7 +129,6 @@ inline fn State.move_at_once(edit self, object: Id<Object>, size: u32, source: S
   claim never panics
   claim Memory.copy_part.calls.size <= 1
   claim before Memory.copy_part(size: copied) { copied <= old @slice_size }
-  claim cost.steps() <= old @slice_size / 16
   claim @follows(old self) and @homes == (old @homes).with_item_at(Int(object), target.address)
   claim @tallies()
     == (old self).tallies()
@@ -154,7 +150,6 @@ fn State.begin_move(edit self, object: Id<Object>, size: u32, source: Slot, targ
   claim never panics
   claim Memory.copy_part.calls.size <= 1
   claim before Memory.copy_part(size: copied) { copied <= old @slice_size }
-  claim cost.steps() <= old @slice_size / 16
   claim @follows(old self) and @homes == (old @homes).with_item_at(Int(object), target.address)
   claim @tallies()
     == (old self).tallies()
@@ -182,7 +177,6 @@ fn State.copy_slice(edit self, id: Id<Move>) {
   claim never panics
   claim Memory.copy_part.calls.size <= 1
   claim before Memory.copy_part(size: copied) { copied <= old @slice_size }
-  claim cost.steps() <= old @slice_size / 16
   claim @is_sound() and @memory.formats == old @memory.formats
   claim @moves.at(id).size == was.size
     and @moves.at(id).copied == min(was.copied + @slice_size, was.size)

@@ -2,7 +2,7 @@
 //
 // A handle names an object's record, which says where its bytes are. Each page chains its objects,
 // and each class chains its partly used pages, so no call has to search for anything. Only `new`
-// may have a loop, which puts a ceiling on the others' work.
+// may have a loop, which puts a ceiling on the others' work. tests/no_loops.tests checks that.
 
 part of heap
 
@@ -167,7 +167,6 @@ inline fn State.free(edit self, id: Id<Object>, serial: Serial) {
   claim never panics except [counter_is_full]
   claim Memory.copy_part.calls.size <= 1
   claim before Memory.copy_part(size: copied) { copied <= old @slice_size }
-  claim cost.steps() <= old @slice_size / 16
   claim @is_balanced() and @has_no_new_page(old self)
   claim @has_removed(old self, id)
   claim @has_contents_of(old self, except: Int(id))

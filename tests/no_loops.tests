@@ -1,7 +1,8 @@
-// Reads the package's source, to check that a call on a heap can't reach a loop. The calls' claims
-// on `cost.steps()` prove the ceiling on work in Stet's model of steps, and this is a second check
-// that doesn't rest on that model. It can't see recursion, a comparison of two lists, or a search
-// of std's that shares its name with a function here, such as `has`.
+// Reads the package's source, to check that a call on a heap can't reach a loop. No claim can say
+// that without the cost module, which isn't part of this toolchain. The calls' `never panics`
+// claims rule out recursion of unlimited depth, and their claims about copies limit the two calls
+// of std that take longer for more bytes. It can't see an operator that loops, such as `==` on two
+// lists.
 
 const sources = embed "../src/"
 
