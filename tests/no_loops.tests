@@ -19,6 +19,10 @@ const copying_calls: [(Str, Str)] = [
   ("copy_from", "Memory.store"),
 ]
 
+// A list's searches whose names are also those of a function here, or of one in `constant_calls`.
+// After a dot they're taken to be the list's, unless they're called on the heap's `state`.
+const searches: [Str] = ["find", "has", "max", "min"]
+
 const proof_words: [Str] = ["claim", "invariant", "proof", "prove", "proved", "spec"]
 
 // A function's name, such as "Pool.at", and the lines of it that are compiled.
@@ -57,19 +61,22 @@ fn functions_in(source: Str) -> List<Function> {
 
 // Returns the loops in this code, and the names that it calls. A constructor keeps its type's name.
 fn loops_and_calls(code: Str) -> List<Text> {
-  var found = List<Text>(), word = "", previous = ""
+  var found = List<Text>(), word = "", previous = "", is_after_dot = false
   for byte in "{code} ".bytes {
     if byte.is_letter() or byte.is_digit() or byte == '_' {
       word.push(byte)
       continue
     }
 
-    if word is "for" | "while" | "loop" or (byte == '(' and not word.is_empty()) {
+    if is_after_dot and searches.has(word) and previous != "state" {
+      found.push("a list's {word}")
+    } else if word is "for" | "while" | "loop" or (byte == '(' and not word.is_empty()) {
       found.push(if word == "new" { "{previous}.new" } else { word })
     }
 
     if word.size > 1 { previous = word }
     word = ""
+    is_after_dot = byte == '.'
   }
 
   found
@@ -118,6 +125,9 @@ test "a loop is found however deep it is, and so is a search or a copy" {
   (line, problem) = each(
     ("for _ in 0..9 \{}", "for in Links.unlink"),
     ("_ = @by_id.count(_ => true)", "count in Links.unlink"),
+    ("_ = @by_id.has(@by_id[0])", "a list's has in Links.unlink"),
+    ("_ = @by_id[1..].find(@by_id[0])", "a list's find in Links.unlink"),
+    ("_ = sizes.max()", "a list's max in Links.unlink"),
     ("@by_id.copy_items(0, 1, 9)", "copy_items in Links.unlink"),
     ("_ = Pool<T>.new(9, 1, 0)", "for in Pool.new"),
   )
