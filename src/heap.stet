@@ -1,6 +1,6 @@
 // The calls that users make, and what each one promises.
 
-part terms, state, moves, proofs/sound, proofs/balanced, proofs/counts, proofs/usage
+part terms, state, moves, reserves, proofs/sound, proofs/balanced, proofs/counts, proofs/usage
 
 import ./layout { Layout, Tolerance, max_pages_is_enough }
 import ./links { Capacity, Chain, Id, Links, no_chain }
@@ -12,6 +12,9 @@ import ./slots { FreeSlots }
 import ./touched { touched_list }
 
 pub type SliceSize = Int where it >= 1
+
+// A count of objects that a class is sure to have room for.
+pub type Reserve = Int where it >= 0
 
 pub data Limits {
   pages: Capacity,
@@ -48,11 +51,12 @@ pub fn Handle.from_bytes(bytes: [u8]) -> Handle? {
   if serial == 0 { none } else { Handle { index: bytes.load_le32(0), serial: Serial(serial) } }
 }
 
+// Why an allocation or a reserve was refused.
 pub table AllocateError | reason: Str {
   too_large             | "the object is larger than the largest size class"
-  too_many_objects      | "the heap has as many objects as its limits allow"
-  out_of_pages          | "the object's class is full, and the heap has no free page"
-  pages_draining        | "the heap has no free page until more of its pending moves finish"
+  too_many_objects      | "the heap's limit on objects leaves too few that aren't in use or reserved"
+  out_of_pages          | "the heap has too few pages that aren't in use or reserved"
+  pages_draining        | "the heap has too few spare pages until more of its pending moves finish"
 }
 
 pub AllocateError is Shown {
@@ -153,7 +157,6 @@ pub fn Heap.allocate(edit self, size: Size) -> Handle fails AllocateError {
   proof {
     @state.count_all()
     @state.count_room(class_index)
-    @state.count_draining()
     prove every class in 0..@layout.classes.size {
       @layout.is_class_of(size, class) == (class == class_index)
     }
@@ -329,6 +332,26 @@ pub fn Heap.free_pages(self) -> Size {
   proof @state.count_all()
   @state.pages.vacancies
 }
+
+// Guarantees a class room for this many objects, counting those that it has, in place of its last
+// reserve. It may still go past that, while there's spare room.
+pub fn Heap.set_reserve(edit self, class: Size, count: Reserve) fails AllocateError {
+  require class < @layout.classes.size
+
+  @state.set_reserve(class, count)
+}
+
+pub fn Heap.reserve_of(self, class: Size) -> Size {
+  require class < @layout.classes.size
+
+  @state.classes[class].reserve
+}
+
+// The number of free pages that no reserve needs.
+pub fn Heap.spare_pages(self) -> Size { @state.spare.pages }
+
+// How much of the limit on objects is neither in use nor reserved.
+pub fn Heap.spare_objects(self) -> Size { @state.spare.objects }
 
 // In a heap with the pages that `page_budget` gives for some counts of objects, and no move
 // pending, an allocation that stays within those counts is never refused.

@@ -29,7 +29,7 @@ pub fn are_same(heap: Heap, other: Heap) -> Bool {
     and a.large_sizes == b.large_sizes
     and a.queue == b.queue
     and a.queue_links.by_id == b.queue_links.by_id
-    and a.draining_pages == b.draining_pages
+    and a.spare == b.spare
     and pool.are_same(a.pages, b.pages)
     and pool.are_same(a.objects, b.objects)
     and pool.are_same(a.moves, b.moves)

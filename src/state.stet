@@ -33,6 +33,9 @@ type Class {
   page_count: u32 = 0,
   pending_moves: u32 = 0,
   moves_begun: Int = 0,
+  reserve: u32 = 0,
+  // The fewest pages that hold `reserve` objects.
+  reserved_pages: u32 = 0,
 }
 
 // This is apart from the Heap, whose claims have to hold whenever it's passed to a helper.
@@ -49,7 +52,7 @@ type State {
   // The pending moves, oldest first. Their pool's own links are for their pages' departures.
   queue: Chain<Move> = Chain.new(),
   queue_links: Links<Move>,
-  draining_pages: u32 = 0,
+  spare: Spare,
   layout: ProofOnly<Layout>,
   // By each object's id, what it should hold, and the address where it is or where it's going.
   contents: ProofOnly<List<List<u8>>>,
@@ -62,8 +65,6 @@ type State {
 spec fn partial_chain(class: Int) -> Int { 2 * class + 1 }
 
 spec fn draining_chain(class: Int) -> Int { 2 * class + 2 }
-
-spec fn is_draining_chain(number: Int) -> Bool { number != no_chain and number % 2 == 0 }
 
 const queue_chain = 1
 
@@ -94,6 +95,7 @@ fn State.new(layout: Layout, limits: Limits) -> State {
     large_sizes: touched_list(if has_large { limits.objects + 1 } else { 0 }, u32(0)),
     moves: Pool.new(max_moves, limits.pages, no_move),
     queue_links: Links.new(max_moves, 1),
+    spare: Spare { objects: limits.objects, pages: limits.pages, settled_pages: limits.pages },
     layout: proof_only(layout),
     contents: proof_only(range_list(0, limits.objects + 1).map(_ => List<u8>())),
     homes: proof_only(range_list(0, limits.objects + 1).map(_ => 0)),
@@ -109,6 +111,8 @@ fn State.new(layout: Layout, limits: Limits) -> State {
 inline fn State.allocate(edit self, class_index: Size, size: Size) -> Handle fails AllocateError {
   spec was = (old @classes)[class_index]
   spec is_full = was.partial.size == 0 and was.draining.size == 0
+  spec lacks_object = was.object_count >= was.reserve and old @spare.objects == 0
+  spec lacks_page = is_full and was.page_count >= was.reserved_pages and old @spare.pages == 0
 
   proved require @is_balanced() and @layout.is_class_of(size, class_index)
   claim never panics except [counter_is_full]
@@ -127,13 +131,16 @@ inline fn State.allocate(edit self, class_index: Size, size: Size) -> Handle fai
   }
 
   claim if fails { identical(self, old self) }
-  claim (fails :too_many_objects) == (old @objects.vacancies == 0)
-  claim if old @objects.vacancies > 0 { fails == (is_full and old @pages.vacancies == 0) }
-  claim if fails :pages_draining { old @draining_pages > 0 }
-  claim if fails :out_of_pages { old @draining_pages == 0 }
+  claim (fails :too_many_objects) == lacks_object
+  claim if not lacks_object { fails == lacks_page }
+  claim if fails :pages_draining { old @spare.settled_pages > 0 }
+  claim if fails :out_of_pages { old @spare.settled_pages == 0 }
   claim never fails :too_large
 
-  if @objects.vacancies == 0 { fail :too_many_objects }
+  if @spare.objects == 0 and @classes[class_index].object_count >= @classes[class_index].reserve {
+    fail :too_many_objects
+  }
+
   if @classes[class_index].partial.size == 0 { @open_page(class_index) }
 
   proof @pages.links.describe(partial_chain(class_index))
@@ -269,7 +276,9 @@ inline fn State.add_object(edit self, class_index: Size, size: Size, slot: Slot)
   if is_large(size) { @large_sizes[u32(id)] = u32(size) }
   @objects.push_front(edit @pages.at(slot.page).residents, id, proof_only(Int(slot.page)))
   proof count_fits(@objects.class_of, class_index)
-  @classes[class_index].object_count += 1
+  edit class = @classes[class_index]
+  @spare.objects -= Int(class.object_count >= class.reserve)
+  class.object_count += 1
   proof @memory.describe(slot.address)
   @contents = proof_only(@contents.with_item_at(Int(id), @memory.contents[slot.address][..size]))
   @homes = proof_only(@homes.with_item_at(Int(id), slot.address))
@@ -290,21 +299,24 @@ inline fn State.remove_object(edit self, class_index: Size, id: Id<Object>, page
   @objects.at(id).serial = @objects.at(id).serial.on_free()
   @objects.unlink(edit @pages.at(page).residents, id)
   @objects.release(id)
-  @classes[class_index].object_count -= 1
+  edit class = @classes[class_index]
+  class.object_count -= 1
+  @spare.objects += Int(class.object_count >= class.reserve)
 }
 
 // Adds a page with no residents to a class's partly used ones.
 fn State.open_page(edit self, class_index: Size) fails AllocateError {
-  spec is_full = (old @classes)[class_index].draining.size == 0
+  spec was = (old @classes)[class_index]
+  spec is_full = was.draining.size == 0
 
   proved require @is_balanced()
     and class_index < @classes.size
     and @classes[class_index].partial.size == 0
   claim never panics
-  claim fails == (is_full and old @pages.vacancies == 0)
+  claim fails == (is_full and was.page_count >= was.reserved_pages and old @spare.pages == 0)
   claim if fails { identical(self, old self) }
   claim if fails {
-    if old @draining_pages > 0 { fails :pages_draining } else { fails :out_of_pages }
+    if old @spare.settled_pages > 0 { fails :pages_draining } else { fails :out_of_pages }
   }
 
   claim if succeeds {
@@ -320,12 +332,17 @@ fn State.open_page(edit self, class_index: Size) fails AllocateError {
   proof @pages.links.describe(draining_chain(class_index))
   edit class = @classes[class_index]
   page = if class.draining.first() is some(draining) {
+    if class.settled_pages() >= class.reserved_pages { @spare.settled_pages -= 1 }
     @pages.unlink(edit class.draining, draining)
-    @draining_pages -= 1
     draining
   } else {
-    if @pages.vacancies == 0 {
-      fail if @draining_pages > 0 { :pages_draining } else { :out_of_pages }
+    if class.page_count >= class.reserved_pages {
+      if @spare.pages == 0 {
+        fail if @spare.settled_pages > 0 { :pages_draining } else { :out_of_pages }
+      }
+
+      @spare.pages -= 1
+      @spare.settled_pages -= 1
     }
 
     fresh = @pages.acquire(proof_only(class_index))
@@ -352,7 +369,7 @@ fn State.close_if_empty(edit self, page: Id<Page>) {
   edit class = @classes[@pages.at(page).class]
   @pages.unlink(edit class.partial, page)
   @pages.push_front(edit class.draining, page, proof_only(draining_chain(@pages.at(page).class)))
-  @draining_pages += 1
+  if class.settled_pages() >= class.reserved_pages { @spare.settled_pages += 1 }
   @release_if_drained(page)
 }
 
@@ -368,8 +385,8 @@ fn State.release_if_drained(edit self, page: Id<Page>) {
 
   edit class = @classes[@pages.at(page).class]
   @pages.unlink(edit class.draining, page)
-  @draining_pages -= 1
   class.page_count -= 1
+  if class.page_count >= class.reserved_pages { @spare.pages += 1 }
   proof @objects.links.describe(Int(page))
   proof @moves.links.describe(Int(page))
   @pages.release(page)

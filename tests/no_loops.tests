@@ -8,9 +8,9 @@ const sources = embed "../src/"
 
 // The calls of std that take constant time, and conversions.
 const constant_calls: [Str] = [
-  "checked_add", "first_items", "get", "load_le32", "load_le64", "min", "max", "panic", "prefetch",
-  "store_le32", "store_le64", "u16", "u32", "u64", "u8", "wrap", "some", "Int", "Size", "Id",
-  "Serial", "Place",
+  "ceil_div", "checked_add", "first_items", "get", "load_le32", "load_le64", "min", "max", "panic",
+  "prefetch", "store_le32", "store_le64", "u16", "u32", "u64", "u8", "wrap", "some", "Int", "Size",
+  "Id", "Serial", "Place",
 ]
 
 // Each may only be called from this one function.

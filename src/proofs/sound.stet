@@ -20,7 +20,6 @@ spec fn State.is_sound(self) -> Bool {
       @objects.values.size - 1,
       @moves.values.size - 1,
     )
-    and @draining_pages == @pages.links.chain_of.count(is_draining_chain)
 }
 
 spec fn State.has_its_shape(self) -> Bool {

@@ -196,20 +196,6 @@ proof fn State.count_all(self) {
   all_are_owned(@objects.class_of, 0, @classes.size)
 }
 
-proof fn State.count_draining(self) {
-  require @is_balanced()
-
-  claim (@draining_pages > 0) == any class in @classes { class.draining.size > 0 }
-
-  if @pages.links.chain_of.find_where(is_draining_chain) is some(page) {
-    prove @classes[@pages.class_of[page]].draining.size > 0
-  } else {
-    prove every index, class in @classes { class.draining.size == 0 } by {
-      @pages.links.describe(draining_chain(index))
-    }
-  }
-}
-
 // Each of the first classes is within its own budget, and one is short of its count of objects.
 proof fn Heap.sums_are_within(self, counts: [Size], short: Size, classes: Int) {
   require counts.size == @layout.classes.size

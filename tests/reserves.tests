@@ -1,0 +1,131 @@
+// Reserves, as a user sees them.
+
+import compactfit { Capacity, Handle, Heap, Layout, Limits, SizeClass, Tolerance, Usage }
+import ../src/heap { are_same }
+
+// A page holds four objects of the small class, or two of the large one.
+const small = 0
+const large = 1
+
+fn two_classes(small_tolerance: Tolerance) -> Layout {
+  Layout.new(64, [SizeClass { size: 16, tolerance: small_tolerance }, SizeClass { size: 32 }])
+}
+
+fn new_heap(pages: Capacity, objects: Capacity = 100, small_tolerance: Tolerance = 1) -> Heap {
+  Heap.new(two_classes(small_tolerance), Limits { pages, objects, slice_size: 16 })
+}
+
+fn allocate(edit target: Heap, class: Size, count: Size = 1) -> List<Handle> {
+  List.filled_by(count, _ => target.allocate(target.layout.classes[class].size))
+}
+
+test "a reserve keeps pages from other classes, and isn't a cap" {
+  var heap = new_heap(pages: 4)
+  heap.set_reserve(large, 3)
+  expect heap.reserve_of(large) == 3 and heap.reserve_of(small) == 0
+  expect heap.free_pages() == 4 and heap.spare_pages() == 2 and heap.spare_objects() == 97
+
+  expect allocate(edit heap, small, 8) succeeds
+  expect allocate(edit heap, small) fails :out_of_pages
+  expect heap.free_pages() == 2 and heap.spare_pages() == 0
+  expect allocate(edit heap, large, 4) succeeds
+  expect allocate(edit heap, large) fails :out_of_pages
+}
+
+test "a reserve keeps objects from other classes, and gets back what its class frees" {
+  var heap = new_heap(pages: 4, objects: 5)
+  heap.set_reserve(large, 3)
+  expect allocate(edit heap, small, 2) succeeds
+  expect allocate(edit heap, small) fails :too_many_objects
+
+  handles = allocate(edit heap, large, 3)
+  heap.free(handles[2])
+  expect allocate(edit heap, small) fails :too_many_objects
+  expect allocate(edit heap, large) succeeds
+}
+
+test "a reserve that's refused says why, and changes nothing" {
+  var heap = new_heap(pages: 4)
+  _ = allocate(edit heap, small, 9)
+  before = copy heap
+  expect heap.set_reserve(large, each(3, 91)) fails :out_of_pages
+  expect heap.reserve_of(large) == 0
+  expect heap.set_reserve(
+    large,
+    each(92, 1 << 32, 1 << 56, Int.max_value()),
+  ) fails :too_many_objects
+  expect heap.reserve_of(large) == 0 and are_same(heap, before)
+}
+
+test "lowering a reserve gives its room back" {
+  var heap = new_heap(pages: 4)
+  _ = allocate(edit heap, small, 9)
+  heap.set_reserve(large, 2)
+  expect heap.spare_pages() == 0
+  heap.set_reserve(large, 0)
+  expect heap.spare_pages() == 1
+}
+
+// Two pages, one of which is draining. The handle is that of the large object that's moving out.
+fn heap_in_mid_move(large_reserve: Size) -> (Heap, Handle) {
+  var heap = new_heap(pages: 2)
+  heap.set_reserve(large, large_reserve)
+  handles = allocate(edit heap, large, 3)
+  heap.write(handles[2], 0, written)
+  heap.free(handles[0])
+  expect heap.usage(large) is Usage { pending_moves: 1, draining_pages: 1, .. }
+  (heap, handles[2])
+}
+
+const written = "these bytes fill two full slices"
+
+test "a call is told when steps would let it succeed" {
+  var (heap, _) = heap_in_mid_move(large_reserve: 2)
+  expect allocate(edit heap, small) fails :pages_draining
+  expect heap.set_reserve(small, 1) fails :pages_draining
+  expect heap.set_reserve(small, 5) fails :out_of_pages
+
+  heap.step()
+  expect heap.spare_pages() == 1
+  expect heap.set_reserve(small, 1) succeeds
+  expect allocate(edit heap, small) succeeds
+}
+
+test "a draining page that will go back to a reserve is no use to another class" {
+  var (heap, _) = heap_in_mid_move(large_reserve: 3)
+  expect allocate(edit heap, small) fails :out_of_pages
+  heap.step()
+  expect allocate(edit heap, small) fails :out_of_pages
+  expect heap.free_pages() == 1 and heap.spare_pages() == 0
+}
+
+test "a class can use its reserve with or without a step" {
+  var (heap, third) = heap_in_mid_move(large_reserve: 3)
+  if each(false, true) { heap.step() }
+  expect allocate(edit heap, large) succeeds
+  expect heap.bytes(third) == written.bytes
+}
+
+test "a reserve that's set during a move decides where the draining page will go" {
+  var (heap, _) = heap_in_mid_move(large_reserve: 0)
+  usage = heap.usage(large)
+  expect heap.set_reserve(large, 5) fails :out_of_pages  // Its own draining page counts only once.
+  heap.set_reserve(large, 4)
+  expect allocate(edit heap, small) fails :out_of_pages
+  heap.set_reserve(large, 1)
+  expect allocate(edit heap, small) fails :pages_draining
+  expect heap.usage(large) == usage
+}
+
+test "a class ties up its partly used pages, and no reserve makes it give them up" {
+  var heap = new_heap(pages: 4, small_tolerance: 3)
+  heap.set_reserve(small, 4)
+  for number, handle in allocate(edit heap, small, 12) {
+    if number % 4 > 0 { heap.free(handle) }
+  }
+
+  expect heap.usage(small).pages == 3 and heap.spare_pages() == 1 and heap.spare_objects() == 96
+  expect heap.set_reserve(large, 3) fails :out_of_pages
+  expect heap.usage(small) is Usage { pages: 3, moves_begun: 0, .. }
+  expect heap.set_reserve(large, 2) succeeds
+}
