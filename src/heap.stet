@@ -353,6 +353,18 @@ pub fn Heap.spare_pages(self) -> Size { @state.spare.pages }
 // How much of the limit on objects is neither in use nor reserved.
 pub fn Heap.spare_objects(self) -> Size { @state.spare.objects }
 
+// Returns exactly how many allocations in this class would now succeed in a row.
+pub fn Heap.room(self, class: Size) -> Size {
+  require class < @layout.classes.size
+
+  state = @state.classes[class]
+  objects = @spare_objects() + state.tied_objects()
+  slots = (@spare_pages() + state.tied_pages()) * state.slots_per_page
+
+  // A pending move holds two slots, but gives one up to an allocation that needs it.
+  min(objects, slots) - state.object_count
+}
+
 // In a heap with the pages that `page_budget` gives for some counts of objects, and no move
 // pending, an allocation that stays within those counts is never refused.
 pub proof fn budget_is_enough(heap: Heap, counts: [Size], class: Size) {

@@ -24,6 +24,7 @@ test "a reserve keeps pages from other classes, and isn't a cap" {
   heap.set_reserve(large, 3)
   expect heap.reserve_of(large) == 3 and heap.reserve_of(small) == 0
   expect heap.free_pages() == 4 and heap.spare_pages() == 2 and heap.spare_objects() == 97
+  expect heap.room(small) == 8 and heap.room(large) == 8
 
   expect allocate(edit heap, small, 8) succeeds
   expect allocate(edit heap, small) fails :out_of_pages
@@ -61,9 +62,9 @@ test "lowering a reserve gives its room back" {
   var heap = new_heap(pages: 4)
   _ = allocate(edit heap, small, 9)
   heap.set_reserve(large, 2)
-  expect heap.spare_pages() == 0
+  expect heap.spare_pages() == 0 and heap.room(small) == 3
   heap.set_reserve(large, 0)
-  expect heap.spare_pages() == 1
+  expect heap.spare_pages() == 1 and heap.room(small) == 7
 }
 
 // Two pages, one of which is draining. The handle is that of the large object that's moving out.
@@ -102,6 +103,7 @@ test "a draining page that will go back to a reserve is no use to another class"
 test "a class can use its reserve with or without a step" {
   var (heap, third) = heap_in_mid_move(large_reserve: 3)
   if each(false, true) { heap.step() }
+  expect heap.room(large) == 2
   expect allocate(edit heap, large) succeeds
   expect heap.bytes(third) == written.bytes
 }
@@ -128,4 +130,5 @@ test "a class ties up its partly used pages, and no reserve makes it give them u
   expect heap.set_reserve(large, 3) fails :out_of_pages
   expect heap.usage(small) is Usage { pages: 3, moves_begun: 0, .. }
   expect heap.set_reserve(large, 2) succeeds
+  expect heap.room(small) == 9
 }
