@@ -176,6 +176,17 @@ pub spec fn Layout.budget_of_first(self, counts: [Size], classes: Int) -> Int {
   }
 }
 
+// Returns the fewest pages with which a new heap can grant all of these reserves, one for each
+// class. Tolerances don't matter, since a class fills its own pages before it takes another.
+pub fn Layout.pages_to_reserve(self, reserves: [Size]) -> Int {
+  require reserves.size == @classes.size
+
+  var pages = 0
+  for class, reserve in reserves { pages += reserve.ceil_div(@objects_per_page(class)) }
+
+  pages
+}
+
 // More objects never have a smaller budget, and the budget has a slot for each.
 pub proof fn Layout.max_pages_grows(self, class: Size, fewer: Size, more: Size) {
   require class < @classes.size and fewer <= more

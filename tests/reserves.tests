@@ -1,6 +1,7 @@
 // Reserves, as a user sees them.
 
 import compactfit { Capacity, Handle, Heap, Layout, Limits, SizeClass, Tolerance, Usage }
+import random
 import ../src/heap { are_same }
 
 // A page holds four objects of the small class, or two of the large one.
@@ -131,4 +132,50 @@ test "a class ties up its partly used pages, and no reserve makes it give them u
   expect heap.usage(small) is Usage { pages: 3, moves_begun: 0, .. }
   expect heap.set_reserve(large, 2) succeeds
   expect heap.room(small) == 9
+}
+
+test "the pages that a layout gives for some reserves hold them in any order" (seed: u32) {
+  layout = two_classes(small_tolerance: 3)
+  expect layout.pages_to_reserve([8, 3]) == 4 and layout.page_budget([8, 3]) == 6
+
+  var heap = new_heap(pages: 4, objects: 11, small_tolerance: 3)
+  heap.set_reserve(small, 8)
+  heap.set_reserve(large, 3)
+  expect heap.spare_pages() == 0 and heap.spare_objects() == 0
+
+  var order = List.filled(8, small) + List.filled(3, large), rng = random.new(seed)
+  rng.shuffle(edit order)
+  for class in order { expect allocate(edit heap, class) succeeds }
+}
+
+test "no fewer pages can grant those reserves" (
+  smalls: u8,
+  larges: u8,
+  small_tolerance: Tolerance,
+) {
+  fewest = two_classes(small_tolerance).pages_to_reserve([smalls, larges])
+  pages = each(max(fewest - 1, 0), fewest)
+  var heap = new_heap(pages, objects: 510, small_tolerance: small_tolerance)
+  are_granted = {
+    heap.set_reserve(small, smalls)
+    heap.set_reserve(large, larges)
+    true
+  } catch :out_of_pages {
+    false
+  }
+
+  expect are_granted == (pages == fewest)
+}
+
+test "a burst of log messages can't take the room that's reserved for frames" {
+  layout = Layout.new(16_384, [32, 128, 512, 2048, 8192].map(size => SizeClass { size }))
+  (messages, frames) = (1, 4)
+  counts: [Size; 5] = [100_000, 40_000, 8_000, 2_000, 400]
+  limits = Limits { pages: layout.page_budget(counts), objects: counts.sum(), slice_size: 256 }
+  var heap = Heap.new(layout, limits)
+  heap.set_reserve(frames, 400)
+  _ = allocate(edit heap, frames, 200)
+
+  expect allocate(edit heap, messages, limits.objects) fails :out_of_pages
+  expect allocate(edit heap, frames, 200) succeeds
 }
