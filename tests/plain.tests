@@ -10,7 +10,16 @@ type Page { class: Size, residents: List<Int> = [] }
 type Move { object: Int, source: Int, copied: Int }
 
 // Pages join both lists at the front.
-type Class { partial: List<Int> = [], draining: List<Int> = [], moves_begun: Int = 0 }
+type Class {
+  partial: List<Int> = [],
+  draining: List<Int> = [],
+  moves_begun: Int = 0,
+  reserve: Int = 0,
+}
+
+// What a call asks for one class.
+type Request = nothing | one_more | reserve(Int)
+type Spare { objects: Int, pages: Int }
 
 // Objects and pages are named by numbers that are never used again.
 pub type PlainHeap {
@@ -30,7 +39,7 @@ pub fn PlainHeap.new(layout: Layout, limits: Limits) -> PlainHeap {
 
 pub fn PlainHeap.allocate(edit self, bytes: [u8]) -> Int fails AllocateError {
   class = @layout.classes.find_where(each => bytes.size <= each.size) else fail :too_large
-  if @objects.size == @limits.objects { fail :too_many_objects }
+  @check_room(class, :one_more)
   if @classes[class].partial.is_empty() { @open_page(class) }
 
   // If objects are moving out of the page, the latest stays, and the new one takes its hole.
@@ -98,6 +107,56 @@ pub fn PlainHeap.pending_moves(self) -> Size { @moves.size }
 
 pub fn PlainHeap.free_pages(self) -> Size { @limits.pages - @pages.size }
 
+pub fn PlainHeap.set_reserve(edit self, class: Size, count: Size) fails AllocateError {
+  @check_room(class, :reserve(count))
+  @classes[class].reserve = count
+}
+
+pub fn PlainHeap.reserve_of(self, class: Size) -> Int { @classes[class].reserve }
+
+pub fn PlainHeap.spare_objects(self) -> Int { @spare_after(0, :nothing).objects }
+
+pub fn PlainHeap.spare_pages(self) -> Int { @spare_after(0, :nothing).pages }
+
+// To learn whether steps would help, this really takes them, in a copy.
+fn PlainHeap.check_room(self, class: Size, request: Request) fails AllocateError {
+  spare = @spare_after(class, request)
+  if spare.objects < 0 { fail :too_many_objects }
+  if spare.pages >= 0 { return }
+
+  var settled = copy self
+  while settled.pending_moves() > 0 { settled.step() }
+  fail if settled.spare_after(class, request).pages >= 0 { :pages_draining } else { :out_of_pages }
+}
+
+// What would be spare if a class got what it asks for, which may be less than nothing.
+fn PlainHeap.spare_after(self, asker: Size, request: Request) -> Spare {
+  var spare = Spare { objects: @limits.objects, pages: @limits.pages }
+  for class in 0..@classes.size {
+    per_page = @layout.page_size / @layout.classes[class].size
+    var reserve = @classes[class].reserve, objects = 0, pages = 0
+    for _, page in @pages {
+      if page.class != class { continue }
+      objects += page.residents.size
+      pages += 1
+    }
+
+    match if class == asker { request } else { Request.nothing } {
+      :nothing => {}
+      :reserve(count) => reserve = count
+      :one_more => {
+        objects += 1
+        pages = max(pages, objects.ceil_div(per_page))
+      }
+    }
+
+    spare.objects -= max(reserve, objects)
+    spare.pages -= max(reserve.ceil_div(per_page), pages)
+  }
+
+  spare
+}
+
 fn PlainHeap.fill_hole(edit self, class: Size, page: Int) {
   designated = @classes[class].partial.last() else panic("a class at its tolerance has a page")
   mover = @page(designated).residents[0]
@@ -128,20 +187,14 @@ fn PlainHeap.rehome(edit self, number: Int, page: Int) {
   @object(number).page = page
 }
 
-fn PlainHeap.open_page(edit self, class: Size) fails AllocateError {
+fn PlainHeap.open_page(edit self, class: Size) {
   if not @classes[class].draining.is_empty() {
     page = @classes[class].draining.remove(0)
     @classes[class].partial.insert(0, page)
-  } else if @free_pages() > 0 {
+  } else {
     @last_number += 1
     @pages[@last_number] = Page { class }
     @classes[class].partial.insert(0, @last_number)
-  } else {
-    fail if @classes.all(each => each.draining.is_empty()) {
-      :out_of_pages
-    } else {
-      :pages_draining
-    }
   }
 }
 

@@ -77,18 +77,37 @@ fn Twins.use_freed(edit self) {
   expect @heap.free(names.handle) fails :stale_handle
 }
 
-fn refusal(call: fn() fails AccessError) -> AccessError? {
+// A count is often at the edge of what the class has, or of what it can have.
+fn Twins.reserve_any(edit self) {
+  class = @rng.below(@heap.layout.classes.size)
+  objects = @heap.usage(class).objects
+  most = objects + @heap.room(class)
+  count = match @rng.below(6) {
+    0 => 0
+    1 => objects + @rng.below(2)
+    2 => most + @rng.below(2)
+    3 => most + @rng.below(3 * @heap.layout.objects_per_page(class))
+    else => @rng.below(most + 1)
+  }
+
+  expect refusal(() => @heap.set_reserve(class, count))
+    == refusal(() => @plain.set_reserve(class, count))
+}
+
+fn refusal<E>(call: fn() fails E) -> E? {
   call() catch error { return error }
   none
 }
 
 // Fills and empties the heaps twice.
-fn Twins.swing(edit self, calls: Int, step_chance: F64) {
+fn Twins.swing(edit self, calls: Int, step_chance: F64, sets_reserves: Bool = false) {
   for turn in 0..calls {
     is_filling = turn % (calls / 2) < calls / 4
     if @rng.chance(step_chance) {
       @heap.step()
       @plain.step()
+    } else if sets_reserves and @rng.chance(0.1) {
+      @reserve_any()
     } else if @rng.chance(0.2) {
       @write_any()
       @use_freed()
@@ -109,9 +128,15 @@ fn Twins.expect_same_bytes(self, names: Names) {
 }
 
 fn Twins.expect_same_counts(self) {
-  for class in 0..@heap.layout.classes.size { expect @heap.usage(class) == @plain.usage(class) }
+  for class in 0..@heap.layout.classes.size {
+    expect @heap.usage(class) == @plain.usage(class)
+    expect @heap.reserve_of(class) == @plain.reserve_of(class)
+  }
+
   expect @heap.pending_moves() == @plain.pending_moves()
   expect @heap.free_pages() == @plain.free_pages()
+  expect @heap.spare_pages() == @plain.spare_pages()
+  expect @heap.spare_objects() == @plain.spare_objects()
 }
 
 type Extra = Int where 0 <= it <= 20
@@ -134,6 +159,7 @@ test "any small heap gives the plain one's answers" (
   layout = Layout.new(size + spare_bytes, size_classes)
   var twins = Twins.new(layout, Limits { pages, objects, slice_size: slice_size + 1 }, seed)
   twins.swing(400, step_chance: F64(seed % 3) / 4.0)
+  twins.swing(400, step_chance: F64(seed % 3) / 4.0, sets_reserves: true)
 }
 
 test "a controller's heap gives the plain one's answers" {
@@ -171,5 +197,6 @@ test "more classes than a handle can name give the plain heap's answers" {
   layout = Layout.new(90, List.filled_by(40, class => SizeClass { size: class + 4 }))
   var twins = Twins.new(layout, Limits { pages: 200, objects: 500, slice_size: 16 }, 1)
   twins.swing(1600, step_chance: 0.1)
-  expect twins.heap.usage(each(30, 31, 32)).moves_begun > 0
+  for class in 30..=32 { expect twins.heap.usage(class).moves_begun > 0 }
+  twins.swing(800, step_chance: 0.1, sets_reserves: true)
 }
