@@ -18,9 +18,13 @@ data Setup {
 }
 
 type Request = Int where 0 <= it <= page_size + 1
+type ClassIndex = Int where 0 <= it < 5
+type Count = Int where 0 <= it <= 61
 
 // A u8 picks one of the live objects, or a position in one.
-type Call = allocate(Request) | free(u8) | write(u8, u8, u8) | step
+type Call = allocate(Request) | free(u8) | write(u8, u8, u8) | step | reserve(ClassIndex, Count)
+
+type Share { reserve: Int, objects: Int, pages: Int, settled_pages: Int }
 
 type Trial {
   setup: Setup,
@@ -28,6 +32,7 @@ type Trial {
   contents: Map<Handle, List<u8>> = Map(),
   freed: Set<Handle> = Set(),
   peak_counts: [Int; 5] = [0; 5],
+  reserves: [Int; 5] = [0; 5],
   rng: random.Rng = random.new(1),
 }
 
@@ -44,6 +49,7 @@ fn Trial.make(edit self, call: Call) {
     :free(pick) => if @picked(pick) is some(handle) { @free(handle) }
     :write(pick, from, to) => if @picked(pick) is some(handle) { @write(handle, from, to) }
     :step => @step()
+    :reserve(class, count) => @set_reserve(class, count)
   }
 
   @check_rules()
@@ -79,11 +85,51 @@ fn Trial.allocate(edit self, size: Request) {
 
 fn Trial.refusal(self, size: Request) -> AllocateError? {
   class = class_of(size) else return :too_large
-  if @contents.size == @setup.objects { return :too_many_objects }
-  has_room = @fills(class).sum() < @heap.usage(class).pages * per_page(class)
-  if has_room or @heap.free_pages() > 0 { return none }
-  settled_pages = Set.of(@homes().map((_, home) => home.page)).size
-  if settled_pages < @setup.pages { :pages_draining } else { :out_of_pages }
+  var shares = @shares()
+  edit share = shares[class]
+  share.objects += 1
+  share.pages = max(share.pages, share.objects.ceil_div(per_page(class)))
+  share.settled_pages = max(share.settled_pages, share.objects.ceil_div(per_page(class)))
+  @refusal_of(shares)
+}
+
+// Why the classes can't have these shares, if they can't.
+fn Trial.refusal_of(self, shares: [Share]) -> AllocateError? {
+  var objects = 0, pages = 0, settled_pages = 0
+  for class, share in shares {
+    objects += max(share.reserve, share.objects)
+    pages += max(share.reserve.ceil_div(per_page(class)), share.pages)
+    settled_pages += max(share.reserve.ceil_div(per_page(class)), share.settled_pages)
+  }
+
+  if objects > @setup.objects { return :too_many_objects }
+  if pages <= @setup.pages { return none }
+  if settled_pages <= @setup.pages { :pages_draining } else { :out_of_pages }
+}
+
+fn Trial.shares(self) -> List<Share> {
+  List.filled_by(5, class => Share {
+    reserve: @reserves[class],
+    objects: @fills(class).sum(),
+    pages: @heap.usage(class).pages,
+    settled_pages: @fills(class).size,
+  })
+}
+
+fn Trial.set_reserve(edit self, class: ClassIndex, count: Count) {
+  before = copy self
+  var shares = @shares()
+  shares[class].reserve = count
+  @heap.set_reserve(class, count) catch reason {
+    expect @refusal_of(shares) == reason and are_same(@heap, before.heap)
+    expect count > @reserves[class]
+    return
+  }
+
+  @reserves[class] = count
+  expect @refusal_of(shares) is none
+  expect @homes() == before.homes() and @left_to_copy() == before.left_to_copy()
+  for other in 0..5 { expect @heap.usage(other) == before.heap.usage(other) }
 }
 
 fn Trial.free(edit self, handle: Handle) {
@@ -146,10 +192,21 @@ fn Trial.check_rules(self) {
     expect fills.size <= @heap.layout.max_pages(class, usage.objects)
     if tolerance == 1 { expect fills.size == fills.sum().ceil_div(per_page(class)) }
     expect usage.pages <= @peak_counts[class].ceil_div(per_page(class))
+    expect @heap.reserve_of(class) == @reserves[class]
+    expect @heap.room(class) == allocations_in_a_row(@heap, class)
+    expect usage.objects + @heap.room(class) >= @reserves[class]
     pages += usage.pages
   }
 
   expect pages == @setup.pages
+}
+
+fn allocations_in_a_row(take scratch: Heap, class: Size) -> Int {
+  var count = 0
+  loop {
+    _ = scratch.allocate(class_sizes[class]) catch _ { return count }
+    count += 1
+  }
 }
 
 fn Trial.homes(self) -> Map<Handle, Home> {
@@ -195,6 +252,22 @@ test "the rules hold while a heap fills and empties in waves" {
   while not trial.contents.is_empty() { trial.make(:free(0)) }
   expect trial.heap.free_pages() == 14
   expect not trial.freed.any(handle => trial.heap.has(handle))
+}
+
+test "the rules hold while classes compete for a few pages, and their reserves change" {
+  tolerances: [SmallTolerance; 5] = each([1, 1, 1, 1, 1], [2, 3, 2, 3, 2])
+  objects = each(18, 60)
+  slice_size = each(3, 10)
+  var trial = Trial.new(Setup { tolerances, pages: 8, objects, slice_size })
+  var rng = random.new(objects + slice_size)
+  for turn in 0..1500 {
+    if rng.chance(0.3) {
+      class = rng.below(5)
+      trial.make(:reserve(class, if rng.chance(0.5) { 0 } else { rng.below(4 * per_page(class)) }))
+    } else {
+      trial.make(random_call(edit rng, class_sizes[1 + turn / 500], is_filling: turn % 100 < 50))
+    }
+  }
 }
 
 fn random_call(edit rng: random.Rng, usual_size: Request, is_filling: Bool) -> Call {
