@@ -53,6 +53,7 @@ fn use_all_of(edit heap: Heap, edit handles: [Handle?]) {
   for class in 0..classes {
     size = heap.layout.classes[class].size
     count = (heap.free_pages() - 1) * heap.layout.objects_per_page(class)
+    heap.set_reserve(class, count)
     for edit handle in handles[..count] {
       // A page is left over for this, so that every record gets to hold the largest object too.
       heap.free(heap.allocate(largest))
@@ -71,6 +72,8 @@ fn use_all_of(edit heap: Heap, edit handles: [Handle?]) {
 
       while heap.pending_moves() > 0 { heap.step() }
     }
+
+    heap.set_reserve(class, 0)
   }
 }
 

@@ -9,7 +9,8 @@ const max_slowdown = 100
 const slice_size = 16
 const batch_size = 64
 
-// `backlog` objects are freed at the start, which leaves that many holes or pending moves.
+// `backlog` objects are freed at the start, which leaves that many holes or pending moves. The
+// objects are all in the last class, and each of the `idle_classes` before it has a reserve of one.
 type Shape {
   name: Str,
   size: Size,
@@ -17,6 +18,7 @@ type Shape {
   pages: Size,
   tolerance: Size = 1,
   backlog: Size = 0,
+  idle_classes: Size = 0,
 }
 
 const tiny = Shape { name: "a tiny heap", size: 32, per_page: 8, pages: 64 }
@@ -34,16 +36,20 @@ const large: [Shape] = [
   },
   Shape { name: "many pending moves", size: 32, per_page: 8, pages: 100_000, backlog: 50_000 },
   Shape { name: "large objects", size: 500_000, per_page: 4, pages: 64 },
+  Shape { name: "many reserves", size: 8_004, per_page: 2, pages: 256, idle_classes: 8_000 },
 ]
 
 // The objects are kept oldest first.
-type Load { heap: Heap, size: Size, handles: Deque<Handle> }
+type Load { heap: Heap, class: Size, size: Size, handles: Deque<Handle> }
 
 fn Load.new(shape: Shape) -> Load {
-  class = SizeClass { size: shape.size, tolerance: shape.tolerance }
+  idle = shape.idle_classes
+  var classes = List.filled_by(idle, class => SizeClass { size: class + 4 })
+  classes.push(SizeClass { size: shape.size, tolerance: shape.tolerance })
   objects = shape.pages * shape.per_page
-  limits = Limits { pages: shape.pages, objects, slice_size }
-  var heap = Heap.new(Layout.new(shape.size * shape.per_page, [class]), limits)
+  limits = Limits { pages: shape.pages + idle, objects: objects + idle, slice_size }
+  var heap = Heap.new(Layout.new(shape.size * shape.per_page, classes), limits)
+  for class in 0..idle { heap.set_reserve(class, 1) }
   var handles = Deque<Handle>()
   all = List.filled_by(objects, _ => heap.allocate(shape.size))
 
@@ -56,7 +62,7 @@ fn Load.new(shape: Shape) -> Load {
     heap.free(handles.pop_front() else panic("the backlog is too large"))
   }
 
-  Load { heap, size: shape.size, handles }
+  Load { heap, class: idle, size: shape.size, handles }
 }
 
 fn Load.time_batch(edit self) -> Duration {
@@ -78,17 +84,40 @@ fn Load.time_batch(edit self) -> Duration {
   Clock.monotonic() - start
 }
 
+fn Load.time_reserves(edit self) -> Duration {
+  start = Clock.monotonic()
+  for _ in 0..16 * batch_size {
+    @reserve_all_room()
+    @heap.set_reserve(@class, 0)
+  }
+
+  Clock.monotonic() - start
+}
+
+fn Load.reserve_all_room(edit self) {
+  @heap.set_reserve(@class, @handles.size + @heap.room(@class))
+  if @heap.spare_objects() + @heap.spare_pages() > 0 { panic("some room wasn't reserved") }
+  @heap.set_reserve(@class, @heap.reserve_of(@class) + 1) catch :too_many_objects { return }
+  panic("a reserve was granted without room")
+}
+
 // Other programs can only slow a batch down, so each heap is judged by its fastest.
+fn compare<E>(name: Str, edit load: Load, time: fn(edit Load) -> Duration fails E) {
+  var tiny_load = Load.new(tiny), usual = 1h, best = 1h
+  for _ in 0..20 {
+    usual = min(usual, time(edit tiny_load))
+    best = min(best, time(edit load))
+  }
+
+  Console.print("{name}: {best}, against {usual} for {tiny.name}")
+  if best > usual * max_slowdown { panic("the work of a call grows with {name}") }
+}
+
 fn main() {
   for shape in large {
-    var small_load = Load.new(tiny), large_load = Load.new(shape), usual = 1h, best = 1h
-    for _ in 0..20 {
-      usual = min(usual, small_load.time_batch())
-      best = min(best, large_load.time_batch())
-    }
-
-    Console.print("{shape.name}: {best}, against {usual} for {tiny.name}")
-    if large_load.heap.usage(0).moves_begun == 0 { panic("no object moved") }
-    if best > usual * max_slowdown { panic("the work of a call grows with {shape.name}") }
+    var load = Load.new(shape)
+    compare(shape.name, edit load, timed => timed.time_batch())
+    compare("{shape.name}, when reserving", edit load, timed => timed.time_reserves())
+    if load.heap.usage(load.class).moves_begun == 0 { panic("no object moved") }
   }
 }
