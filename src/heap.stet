@@ -1,6 +1,7 @@
 // The calls that users make, and what each one promises.
 
 part terms, state, moves, reserves, proofs/sound, proofs/balanced, proofs/counts, proofs/usage
+part proofs/spare
 
 import ./layout { Layout, Tolerance, max_pages_is_enough }
 import ./links { Capacity, Chain, Id, Links, no_chain }
@@ -100,6 +101,9 @@ pub type Heap { pub readonly layout: Layout, pub readonly slice_size: SliceSize,
   claim every pub method {
     if (old self).is_within_tolerance() { @is_within_tolerance() }
   }
+  claim every pub method except [set_reserve] {
+    every class in 0..@layout.classes.size { @reserve_of(class) == (old self).reserve_of(class) }
+  }
   // A freed handle never refers to anything again.
   claim every pub method {
     every handle: Handle {
@@ -112,6 +116,8 @@ pub fn Heap.new(take layout: Layout, limits: Limits) -> Heap {
   claim result.is_within_tolerance() and identical(result.layout, layout)
   claim result.limits() == limits and result.free_pages() == limits.pages
   claim every handle: Handle { result.contents(handle) is none }
+  claim every class in 0..layout.classes.size { result.reserve_of(class) == 0 }
+  claim result.spare_pages() == limits.pages and result.spare_objects() == limits.objects
 
   state = State.new(layout, limits)
   Heap { layout, slice_size: limits.slice_size, state }
@@ -338,25 +344,67 @@ pub fn Heap.free_pages(self) -> Size {
 pub fn Heap.set_reserve(edit self, class: Size, count: Reserve) fails AllocateError {
   require class < @layout.classes.size
 
+  claim never panics
+  claim terminates
+  claim never allocates
+  claim if (old self).reserve_refusal(class, count) is some(reason) {
+    fails reason
+  } else {
+    succeeds
+  }
+
+  claim if fails { identical(self, old self) }
+  claim every other in 0..@layout.classes.size {
+    @reserve_of(other)
+      == if succeeds and other == class { count } else { (old self).reserve_of(other) }
+  }
+
+  // Nothing changes but the reserve and what's spare.
+  claim every other in 0..@layout.classes.size { @usage(other) == (old self).usage(other) }
+  claim @free_pages() == (old self).free_pages()
+  claim every handle: Handle { @contents(handle) == (old self).contents(handle) }
+  claim every handle: Handle { not @has_moved(old self, handle) }
+
   @state.set_reserve(class, count)
 }
 
 pub fn Heap.reserve_of(self, class: Size) -> Size {
   require class < @layout.classes.size
 
+  claim never panics
+
   @state.classes[class].reserve
 }
 
 // The number of free pages that no reserve needs.
-pub fn Heap.spare_pages(self) -> Size { @state.spare.pages }
+pub fn Heap.spare_pages(self) -> Size {
+  claim never panics
+  claim result + range_list(0, @layout.classes.size).sum(class => @tied_pages(class))
+    == @limits().pages
+
+  proof @count_tied()
+  @state.spare.pages
+}
 
 // How much of the limit on objects is neither in use nor reserved.
-pub fn Heap.spare_objects(self) -> Size { @state.spare.objects }
+pub fn Heap.spare_objects(self) -> Size {
+  claim never panics
+  claim result + range_list(0, @layout.classes.size).sum(class => @tied_objects(class))
+    == @limits().objects
+
+  proof @count_tied()
+  @state.spare.objects
+}
 
 // Returns exactly how many allocations in this class would now succeed in a row.
 pub fn Heap.room(self, class: Size) -> Size {
   require class < @layout.classes.size
 
+  claim never panics
+  claim (result > 0) == (@refusal(class) is none)
+
+  proof @state.spare_is_bounded(class)
+  proof @state.count_room(class)
   state = @state.classes[class]
   objects = @spare_objects() + state.tied_objects()
   slots = (@spare_pages() + state.tied_pages()) * state.slots_per_page
@@ -365,14 +413,15 @@ pub fn Heap.room(self, class: Size) -> Size {
   min(objects, slots) - state.object_count
 }
 
-// In a heap with the pages that `page_budget` gives for some counts of objects, and no move
-// pending, an allocation that stays within those counts is never refused.
+// In a heap with the pages that `page_budget` gives for some counts of objects, no reserve above
+// them and no move pending, an allocation that stays within those counts is never refused.
 pub proof fn budget_is_enough(heap: Heap, counts: [Size], class: Size) {
   require counts.size == heap.layout.classes.size and class < counts.size
   require heap.limits().pages >= heap.layout.page_budget(counts)
     and heap.limits().objects >= counts.sum()
   require heap.pending_moves() == 0
   require every index, count in counts { heap.usage(index).objects + Int(index == class) <= count }
+  require every index, count in counts { heap.reserve_of(index) <= count }
 
   claim heap.refusal(class) is none
 

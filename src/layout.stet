@@ -181,10 +181,31 @@ pub spec fn Layout.budget_of_first(self, counts: [Size], classes: Int) -> Int {
 pub fn Layout.pages_to_reserve(self, reserves: [Size]) -> Int {
   require reserves.size == @classes.size
 
+  claim result == range_list(0, reserves.size).sum(class => @pages_to_hold(class, reserves[class]))
+
   var pages = 0
   for class, reserve in reserves { pages += reserve.ceil_div(@objects_per_page(class)) }
 
   pages
+}
+
+// The fewest pages that have a slot for each of this many of a class's objects.
+pub spec fn Layout.pages_to_hold(self, class: Int, objects: Int) -> Int {
+  opaque
+
+  if 0 <= class < @classes.size {
+    (objects + @objects_per_page(class) - 1) / @objects_per_page(class)
+  } else {
+    0
+  }
+}
+
+pub proof fn Layout.pages_to_hold_is_fewest(self, class: Size, objects: Int) {
+  require class < @classes.size and objects >= 0
+
+  spec pages = @pages_to_hold(class, objects)
+
+  claim (pages - 1) * @objects_per_page(class) < objects <= pages * @objects_per_page(class)
 }
 
 // More objects never have a smaller budget, and the budget has a slot for each.

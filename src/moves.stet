@@ -272,6 +272,7 @@ inline fn State.forget_move(edit self, id: Id<Move>, source: Id<Page>) {
   proved require @moves.links.chain_of[Int(id)] == Int(source)
   claim never panics
   claim @classes_are_sound() and @pages_are_sound() and @has_moves_begun_of(old self)
+  claim @spare_is_sound()
   claim @tallies() == (old self).tallies().add_departures(Int(source), -1)
   claim @moves.class_of == (old @moves.class_of).with_item_at(Int(id), vacant)
   claim @moves.links.chain_of == (old @moves.links.chain_of).with_item_at(Int(id), no_chain)

@@ -54,6 +54,8 @@ type State {
   queue_links: Links<Move>,
   spare: Spare,
   layout: ProofOnly<Layout>,
+  // Each class's reserve, kept apart so that a helper needn't claim to leave it alone.
+  reserves: ProofOnly<List<Int>>,
   // By each object's id, what it should hold, and the address where it is or where it's going.
   contents: ProofOnly<List<List<u8>>>,
   homes: ProofOnly<List<Int>>,
@@ -75,6 +77,8 @@ fn State.new(layout: Layout, limits: Limits) -> State {
   claim result.objects.values.size == limits.objects + 1
     and result.objects.vacancies == limits.objects
   claim every class in result.objects.class_of { class == vacant }
+  claim every class in result.classes { class.reserve == 0 }
+  claim result.spare.objects == limits.objects and result.spare.pages == limits.pages
 
   classes = List.filled_by(layout.classes.size, class => Class {
     slot_size: u32(layout.classes[class].size),
@@ -97,6 +101,7 @@ fn State.new(layout: Layout, limits: Limits) -> State {
     queue_links: Links.new(max_moves, 1),
     spare: Spare { objects: limits.objects, pages: limits.pages, settled_pages: limits.pages },
     layout: proof_only(layout),
+    reserves: proof_only(range_list(0, layout.classes.size).map(_ => 0)),
     contents: proof_only(range_list(0, limits.objects + 1).map(_ => List<u8>())),
     homes: proof_only(range_list(0, limits.objects + 1).map(_ => 0)),
     holders: proof_only(range_list(0, limits.pages * layout.page_size).map(_ => nobody)),
@@ -141,6 +146,7 @@ inline fn State.allocate(edit self, class_index: Size, size: Size) -> Handle fai
     fail :too_many_objects
   }
 
+  proof @room_is_vacant(class_index)
   if @classes[class_index].partial.size == 0 { @open_page(class_index) }
 
   proof @pages.links.describe(partial_chain(class_index))
@@ -182,6 +188,8 @@ inline fn State.free(edit self, id: Id<Object>, serial: Serial) {
 
   if @move_of(id) is some(move) { @finish_move(move) }
   prove @is_balanced() and @is_at_rest(id) and @must_move_for(Int(id)) == must_move
+  prove @has_serials_of(old self, except: nobody) and @objects.class_of == old @objects.class_of
+  prove @has_contents_of(old self, except: Int(id))
   hole = @slot_at(@objects.at(id).place.address())
 
   // The handle is here long before the record, so the choice below needn't wait for the record.
@@ -189,7 +197,7 @@ inline fn State.free(edit self, id: Id<Object>, serial: Serial) {
   prove class_index == freed_class and @objects.links.chain_of[Int(id)] == Int(hole.page)
   proof @objects.links.describe(Int(hole.page))
   proof @pages.links.describe(partial_chain(class_index))
-  prove @classes[class_index].partial.size == 0 or @layout.objects_per_page(class_index) > 1
+  proof @partial_needs_two_slots(class_index)
   @remove_object(class_index, id, hole.page)
   prove @is_balanced_but(Int(hole.page), 1) and @is_hole(hole, class_index)
   prove @has_removed(old self, id) and @has_contents_of(old self, except: Int(id))
@@ -263,6 +271,8 @@ fn State.write_large_or_moving(edit self, id: Id<Object>, offset: Int, bytes: [u
 inline fn State.add_object(edit self, class_index: Size, size: Size, slot: Slot) -> Handle {
   proved require @is_sound() and @is_hole(slot, class_index) and @objects.vacancies > 0
   proved require @layout.is_class_of(size, class_index)
+  proved require @spare.objects > 0
+    or @objects.class_of.count_of(class_index) < @reserves[class_index]
   claim never panics except [counter_is_full]
   claim @is_sound()
     and @has_moves_begun_of(old self)
@@ -295,6 +305,7 @@ inline fn State.remove_object(edit self, class_index: Size, id: Id<Object>, page
   claim @tallies() == (old self).tallies().add_residents(Int(page), -1)
   claim @holders == (old @holders).with_item_at(@homes[Int(id)], nobody)
 
+  proof @spare_is_bounded(class_index)
   @holders = proof_only(@holders.with_item_at(@homes[Int(id)], nobody))
   @objects.at(id).serial = @objects.at(id).serial.on_free()
   @objects.unlink(edit @pages.at(page).residents, id)
@@ -314,6 +325,8 @@ fn State.open_page(edit self, class_index: Size) fails AllocateError {
     and @classes[class_index].partial.size == 0
   claim never panics
   claim fails == (is_full and was.page_count >= was.reserved_pages and old @spare.pages == 0)
+  claim @spare.objects == old @spare.objects
+  claim @spare.pages + pages_tied_by(@classes[class_index]) == old @spare.pages + pages_tied_by(was)
   claim if fails { identical(self, old self) }
   claim if fails {
     if old @spare.settled_pages > 0 { fails :pages_draining } else { fails :out_of_pages }
@@ -329,6 +342,8 @@ fn State.open_page(edit self, class_index: Size) fails AllocateError {
       }
   }
 
+  proof @room_is_vacant(class_index)
+  proof @spare_is_bounded(class_index)
   proof @pages.links.describe(draining_chain(class_index))
   edit class = @classes[class_index]
   page = if class.draining.first() is some(draining) {
@@ -355,6 +370,14 @@ fn State.open_page(edit self, class_index: Size) fails AllocateError {
 
   @pages.push_front(edit class.partial, page, proof_only(partial_chain(class_index)))
   proof @pages.links.describe(partial_chain(class_index))
+  prove @classes[class_index].partial.front == page
+  proof @one_class_changed(old self, class_index)
+  prove @classes_are_sound()
+  prove @pages_are_sound()
+  prove @objects_are_sound()
+  prove @moves_are_sound()
+  prove @is_open(Int(page), class_index)
+  prove @is_balanced_but(Int(page), 0)
 }
 
 // Gives up a partly used page, if it has lost its last resident.
@@ -366,6 +389,7 @@ fn State.close_if_empty(edit self, page: Id<Page>) {
 
   if @pages.at(page).residents.size > 0 { return }
 
+  proof @spare_is_bounded(@pages.at(page).class)
   edit class = @classes[@pages.at(page).class]
   @pages.unlink(edit class.partial, page)
   @pages.push_front(edit class.draining, page, proof_only(draining_chain(@pages.at(page).class)))
@@ -383,6 +407,7 @@ fn State.release_if_drained(edit self, page: Id<Page>) {
 
   if @pages.at(page).residents.size > 0 or @pages.at(page).departures.size > 0 { return }
 
+  proof @spare_is_bounded(@pages.at(page).class)
   edit class = @classes[@pages.at(page).class]
   @pages.unlink(edit class.draining, page)
   class.page_count -= 1

@@ -29,14 +29,58 @@ pub spec fn Heap.keeps_others(self, was: Heap, handle: Handle) -> Bool {
 pub spec fn Heap.refusal(self, class: Size) -> AllocateError? {
   require class < @layout.classes.size
 
-  if @object_count() == @limits().objects { return :too_many_objects }
-  if not @is_full(class) or @free_pages() > 0 { return none }
-  if any other in @state.classes { other.draining.size > 0 } {
-    :pages_draining
-  } else {
-    :out_of_pages
-  }
+  @shortage(class, @reserve_of(class), 1, Int(@is_full(class)))
 }
+
+// Why a class can't have this reserve now, if it can't.
+pub spec fn Heap.reserve_refusal(self, class: Size, reserve: Int) -> AllocateError? {
+  require class < @layout.classes.size
+
+  @shortage(class, reserve, 0, 0)
+}
+
+// Which spare count would go below zero, if a class had this reserve and so many more objects and
+// pages.
+pub spec fn Heap.shortage(
+  self,
+  class: Size,
+  reserve: Int,
+  objects: Int,
+  pages: Int,
+) -> AllocateError? {
+  require class < @layout.classes.size
+
+  usage = @usage(class)
+  reserved_pages = @layout.pages_to_hold(class, reserve)
+  more_objects = max(reserve, usage.objects + objects) - @tied_objects(class)
+  more_pages = max(reserved_pages, usage.pages + pages) - @tied_pages(class)
+  more_settled_pages =
+    max(reserved_pages, usage.pages - usage.draining_pages + pages) - @tied_settled_pages(class)
+
+  if more_objects > @spare_objects() { return :too_many_objects }
+  if more_pages <= @spare_pages() { return none }
+  if more_settled_pages <= @spare_settled_pages() { :pages_draining } else { :out_of_pages }
+}
+
+// How much of the heap's limit on objects a class ties up.
+pub spec fn Heap.tied_objects(self, class: Int) -> Int {
+  if not 0 <= class < @layout.classes.size { return 0 }
+  max(@reserve_of(class), @usage(class).objects)
+}
+
+pub spec fn Heap.tied_pages(self, class: Int) -> Int {
+  if not 0 <= class < @layout.classes.size { return 0 }
+  max(@layout.pages_to_hold(class, @reserve_of(class)), @usage(class).pages)
+}
+
+// The pages that a class would tie up without its draining ones.
+pub spec fn Heap.tied_settled_pages(self, class: Int) -> Int {
+  if not 0 <= class < @layout.classes.size { return 0 }
+  usage = @usage(class)
+  max(@layout.pages_to_hold(class, @reserve_of(class)), usage.pages - usage.draining_pages)
+}
+
+pub spec fn Heap.spare_settled_pages(self) -> Int { @state.spare.settled_pages }
 
 pub spec fn Heap.object_count(self) -> Int { @state.classes.sum(class => Int(class.object_count)) }
 

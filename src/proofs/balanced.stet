@@ -100,3 +100,12 @@ spec fn State.has_moved_one(self, was: State, class: Int) -> Bool {
     @objects.class_of.get(mover) == class and @homes == was.homes.with_item_at(mover, @homes[mover])
   }
 }
+
+// A page with one slot is never partly used.
+proof fn State.partial_needs_two_slots(self, class: Int) {
+  require @is_balanced() and 0 <= class < @classes.size
+
+  claim @classes[class].partial.size == 0 or @layout.objects_per_page(class) > 1
+
+  @pages.links.describe(partial_chain(class))
+}

@@ -20,6 +20,11 @@ spec fn State.is_sound(self) -> Bool {
       @objects.values.size - 1,
       @moves.values.size - 1,
     )
+    and @spare_is_sound()
+}
+
+spec fn State.spare_is_sound(self) -> Bool {
+  is_left_by(@spare, @classes, @objects.values.size - 1, @pages.values.size - 1)
 }
 
 spec fn State.has_its_shape(self) -> Bool {
@@ -36,6 +41,7 @@ spec fn State.has_its_shape(self) -> Bool {
     and @queue_links.chains[queue_chain] == @queue
     and @queue.size + @moves.vacancies + 1 == @moves.values.size
     and @holders.size == @memory.page_of.size
+    and @reserves.size == @classes.size
     and @homes.size == objects
     and @contents.size == objects
 }
@@ -54,6 +60,8 @@ spec fn State.classes_are_sound(self) -> Bool {
       and class.object_count == @objects.class_of.count_of(index)
       and class.page_count == @pages.class_of.count_of(index)
       and class.pending_moves == @moves.class_of.count_of(index)
+      and class.reserve == @reserves[index]
+      and class.reserved_pages == @layout.pages_to_hold(index, @reserves[index])
   }
 }
 

@@ -203,19 +203,25 @@ proof fn Heap.sums_are_within(self, counts: [Size], short: Size, classes: Int) {
     and 0 <= classes <= counts.size
   require @pending_moves() == 0
   require every index, count in counts { @usage(index).objects + Int(index == short) <= count }
+  require every index, count in counts { @reserve_of(index) <= count }
   decreases classes
 
   spec first = @state.classes[..classes]
+  spec asker = @state.classes[short]
+  spec needs_object = asker.object_count >= asker.reserve
+  spec needs_page = @is_full(short) and asker.page_count >= asker.reserved_pages
 
-  claim first.sum(class => Int(class.object_count)) + Int(short < classes)
+  claim first.sum(objects_tied_by) + Int(short < classes and needs_object)
     <= counts[..classes].sum()
-  claim first.sum(class => Int(class.page_count)) + Int(short < classes and @is_full(short))
+  claim first.sum(pages_tied_by) + Int(short < classes and needs_page)
     <= @layout.budget_of_first(counts, classes)
 
   if classes > 0 {
     last = classes - 1
     @sums_are_within(counts, short, last)
     @layout.max_pages_grows(last, @usage(last).objects, counts[last])
+    @layout.pages_to_hold_is_fewest(last, @reserve_of(last))
+    prove @state.classes[last].reserved_pages <= @layout.max_pages(last, counts[last])
     prove @usage(last).pages + Int(last == short and @is_full(short))
       <= @layout.max_pages(last, counts[last])
   }
