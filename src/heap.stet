@@ -159,10 +159,24 @@ pub fn Heap.allocate(edit self, size: Size) -> Handle fails AllocateError {
     }
   }
 
+  // No other class can starve one that's short of its reserve.
+  claim every class in 0..@layout.classes.size {
+    is_short = (old self).usage(class).objects < (old self).reserve_of(class)
+    if @layout.is_class_of(size, class) and is_short { succeeds }
+  }
+
+  // A class's room counts down to its first refusal.
+  claim every class in 0..@layout.classes.size {
+    if @layout.is_class_of(size, class) {
+      (old self).room(class) == if succeeds { @room(class) + 1 } else { 0 }
+    }
+  }
+
   class_index = @layout.class_of(size) else fail :too_large
   proof {
     @state.count_all()
     @state.count_room(class_index)
+    @layout.pages_to_hold_is_fewest(class_index, @reserve_of(class_index))
     prove every class in 0..@layout.classes.size {
       @layout.is_class_of(size, class) == (class == class_index)
     }
@@ -359,12 +373,17 @@ pub fn Heap.set_reserve(edit self, class: Size, count: Reserve) fails AllocateEr
       == if succeeds and other == class { count } else { (old self).reserve_of(other) }
   }
 
+  // A class can reserve exactly what it has or could allocate, and can always reserve less.
+  claim succeeds == (count <= (old self).usage(class).objects + (old self).room(class))
+  claim if count <= (old self).reserve_of(class) { succeeds }
+
   // Nothing changes but the reserve and what's spare.
   claim every other in 0..@layout.classes.size { @usage(other) == (old self).usage(other) }
   claim @free_pages() == (old self).free_pages()
   claim every handle: Handle { @contents(handle) == (old self).contents(handle) }
   claim every handle: Handle { not @has_moved(old self, handle) }
 
+  proof @layout.pages_to_hold_is_fewest(class, count)
   @state.set_reserve(class, count)
 }
 
@@ -402,7 +421,9 @@ pub fn Heap.room(self, class: Size) -> Size {
 
   claim never panics
   claim (result > 0) == (@refusal(class) is none)
+  claim @usage(class).objects + result >= @reserve_of(class)
 
+  proof @layout.pages_to_hold_is_fewest(class, @reserve_of(class))
   proof @state.spare_is_bounded(class)
   proof @state.count_room(class)
   state = @state.classes[class]

@@ -136,6 +136,9 @@ inline fn State.allocate(edit self, class_index: Size, size: Size) -> Handle fai
   }
 
   claim if fails { identical(self, old self) }
+  claim @spare.objects + objects_tied_by(@classes[class_index])
+    == old @spare.objects + objects_tied_by(was)
+  claim @spare.pages + pages_tied_by(@classes[class_index]) == old @spare.pages + pages_tied_by(was)
   claim (fails :too_many_objects) == lacks_object
   claim if not lacks_object { fails == lacks_page }
   claim if fails :pages_draining { old @spare.settled_pages > 0 }
@@ -279,6 +282,8 @@ inline fn State.add_object(edit self, class_index: Size, size: Size, slot: Slot)
     and @has_added(old self, result, class_index, size)
   claim @tallies() == (old self).tallies().add_residents(Int(slot.page), 1)
   claim @homes == (old @homes).with_item_at(result.index, slot.address)
+  claim @spare.objects + objects_tied_by(@classes[class_index])
+    == old @spare.objects + objects_tied_by((old @classes)[class_index])
 
   id = @objects.acquire(proof_only(class_index))
   serial = @objects.at(id).serial.on_allocate(slot.address, class_index)
