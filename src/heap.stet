@@ -236,6 +236,7 @@ pub fn Heap.step(edit self) {
   claim before Memory.copy_part(size: size) { size <= old @slice_size }
   claim every handle: Handle { @contents(handle) == (old self).contents(handle) }
   claim every handle: Handle { not @has_moved(old self, handle) }
+  claim @settles_like(old self)
 
   // Each step gets a whole slice further, so enough of them finish every move.
   claim if (old self).bytes_left_in_oldest_move() > @slice_size {
@@ -432,6 +433,43 @@ pub fn Heap.room(self, class: Size) -> Size {
 
   // A pending move holds two slots, but gives one up to an allocation that needs it.
   min(objects, slots) - state.object_count
+}
+
+// A call is refused as `:pages_draining` just if steps alone would let it succeed. By the claims of
+// `step`, `later` can be the same heap once its moves have finished.
+pub proof fn draining_is_exact(heap: Heap, later: Heap, class: Size, reserve: Reserve) {
+  require class < heap.layout.classes.size
+  require later.settles_like(heap) and later.pending_moves() == 0
+
+  claim later.refusal(class) == once_drained(heap.refusal(class))
+  claim later.reserve_refusal(class, reserve) == once_drained(heap.reserve_refusal(class, reserve))
+
+  heap.state.spare_is_bounded(class)
+  heap.state.count_room(class)
+  later.state.count_room(class)
+  later.state.none_drain()
+}
+
+// With no reserves, refusals go by what's free.
+pub proof fn no_reserves_hold_nothing_back(heap: Heap, class: Size) {
+  require class < heap.layout.classes.size
+  require every other in 0..heap.layout.classes.size { heap.reserve_of(other) == 0 }
+
+  claim heap.spare_pages() == heap.free_pages()
+  claim heap.spare_objects() == heap.limits().objects - heap.object_count()
+  claim if heap.object_count() == heap.limits().objects {
+    heap.refusal(class) == :too_many_objects
+  } else if not heap.is_full(class) or heap.free_pages() > 0 {
+    heap.refusal(class) is none
+  } else if heap.has_draining_page() {
+    heap.refusal(class) == :pages_draining
+  } else {
+    heap.refusal(class) == :out_of_pages
+  }
+
+  heap.state.count_all()
+  heap.state.count_room(class)
+  heap.state.count_unreserved()
 }
 
 // In a heap with the pages that `page_budget` gives for some counts of objects, no reserve above

@@ -20,6 +20,7 @@ inline fn State.step(edit self) {
   claim before Memory.copy_part(size: copied) { copied <= old @slice_size }
   claim @is_balanced() and @follows(old self) and @has_no_new_page(old self)
   claim @contents == old @contents
+  claim @has_settled_counts_of(old self)
   claim if (old self).bytes_left_in_oldest_move() > @slice_size {
     @queue == old @queue
       and @bytes_left_in_oldest_move() == (old self).bytes_left_in_oldest_move() - @slice_size
@@ -205,6 +206,7 @@ fn State.finish_move(edit self, id: Id<Move>) {
   claim never panics
   claim @is_balanced() and @follows(old self) and @has_no_new_page(old self)
   claim every index, class in @classes { class.partial == (old @classes)[index].partial }
+  claim @has_settled_counts_of(old self)
   claim @is_at_rest(was.object) and @has_contents_of(old self, except: Int(was.object))
   claim if was.copied == was.size { @contents == old @contents }
   claim @queue.size == old @queue.size - 1

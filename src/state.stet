@@ -409,6 +409,7 @@ fn State.release_if_drained(edit self, page: Id<Page>) {
   claim never panics
   claim @is_balanced() and @has_moves_begun_of(old self) and @has_no_new_page(old self)
   claim every index, class in @classes { class.partial == (old @classes)[index].partial }
+  claim @has_settled_counts_of(old self)
 
   if @pages.at(page).residents.size > 0 or @pages.at(page).departures.size > 0 { return }
 

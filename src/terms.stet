@@ -82,7 +82,30 @@ pub spec fn Heap.tied_settled_pages(self, class: Int) -> Int {
 
 pub spec fn Heap.spare_settled_pages(self) -> Int { @state.spare.settled_pages }
 
+// The two heaps' classes have the same reserves, objects and pages, apart from draining ones.
+pub spec fn Heap.settles_like(self, other: Heap) -> Bool {
+  identical(@layout, other.layout)
+    and @spare_objects() == other.spare_objects()
+    and @spare_settled_pages() == other.spare_settled_pages()
+    and every class in 0..@layout.classes.size {
+      ours = @usage(class)
+      theirs = other.usage(class)
+      @reserve_of(class) == other.reserve_of(class)
+        and ours.objects == theirs.objects
+        and ours.pages - ours.draining_pages == theirs.pages - theirs.draining_pages
+    }
+}
+
+// The answer that a refusal promises, for the same call once every move has finished.
+pub spec fn once_drained(refusal: AllocateError?) -> AllocateError? {
+  if refusal == :pages_draining { none } else { refusal }
+}
+
 pub spec fn Heap.object_count(self) -> Int { @state.classes.sum(class => Int(class.object_count)) }
+
+pub spec fn Heap.has_draining_page(self) -> Bool {
+  any class in @state.classes { class.draining.size > 0 }
+}
 
 // Whether a class has an object for each slot of each of its pages.
 pub spec fn Heap.is_full(self, class: Size) -> Bool {

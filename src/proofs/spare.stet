@@ -68,6 +68,44 @@ proof fn State.spare_is_bounded(self, index: Int) {
   sums_differ(@classes, settled_pages_tied_by, pages_tied_by, index)
 }
 
+// No class has gained or lost an object, or a page that isn't draining.
+spec fn State.has_settled_counts_of(self, was: State) -> Bool {
+  @classes.size == was.classes.size and every index, class in @classes {
+    before = was.classes[index]
+    class.object_count == before.object_count
+      and class.page_count + before.draining.size == before.page_count + class.draining.size
+  }
+}
+
+proof fn State.none_drain(self) {
+  require @is_balanced() and @queue.size == 0
+
+  claim @spare.pages == @spare.settled_pages
+
+  prove every index, class in @classes { class.draining.size == 0 } by { @count_class(index) }
+
+  sum_same(@classes, pages_tied_by, settled_pages_tied_by)
+}
+
+proof fn State.count_unreserved(self) {
+  require @is_balanced() and every class in @classes { class.reserve == 0 }
+
+  claim @classes.sum(objects_tied_by) == @classes.sum(class => Int(class.object_count))
+  claim @classes.sum(pages_tied_by) == @classes.sum(class => Int(class.page_count))
+  claim (@spare.settled_pages > @spare.pages) == any class in @classes { class.draining.size > 0 }
+
+  prove every class in @classes { class.reserved_pages == 0 }
+
+  sum_same(@classes, objects_tied_by, class => Int(class.object_count))
+  sum_same(@classes, pages_tied_by, class => Int(class.page_count))
+  if @classes.find_where(class => class.draining.size > 0) is some(index) {
+    @count_class(index)
+    sums_differ(@classes, settled_pages_tied_by, pages_tied_by, index)
+  } else {
+    sum_same(@classes, pages_tied_by, settled_pages_tied_by)
+  }
+}
+
 // If no class has more of `low` than of `high`, the totals differ by at least as much as one does.
 proof fn sums_differ(classes: [Class], low: fn(Class) -> Int, high: fn(Class) -> Int, index: Int) {
   require 0 <= index < classes.size and every class in classes { low(class) <= high(class) }
