@@ -36,16 +36,50 @@ demo/main.stet is a longer program, which spreads its steps over a controller's 
 | `bytes(handle)` | Borrows an object's bytes. | Nothing |
 | `write(handle, offset, bytes)` | Overwrites part of an object. | Your bytes, twice during a move |
 | `has(handle)`, `usage(class)`, `free_pages()` | Say what the heap holds. A class is named by its position in the layout. | Nothing |
+| `set_reserve(class, count)`, `reserve_of(class)` | Set and read how many objects a class is sure to have room for. | Nothing |
+| `spare_pages()`, `spare_objects()` | Say what's neither in use nor reserved. | Nothing |
+| `room(class)` | Says exactly how many allocations in a class would now succeed in a row. | Nothing |
 
 None of these has a loop or asks the system for memory. `Layout.new` and `Heap.new` take and touch all of it, so call those at startup. A handle belongs to the heap that it came from, and `handle.to_bytes()` and `Handle.from_bytes` let you store one inside an object, in exactly 12 bytes.
 
 ## How much memory it takes
 Take a class with n objects, p slots to a page and tolerance k, and let j be the smaller of k and n.
 - **With no move pending,** it uses at most j + ⌊(n − j) / p⌋ pages. That's `layout.max_pages(class, n)`, and `layout.page_budget(counts)` adds it up over the classes. With the default tolerance of one, it uses exactly ⌈n / p⌉.
-- **An object that's larger than `slice_size` moves in slices.** The free copies the first, and you call `step()` for each of the rest. Until then the move can hold one extra page, which is *draining* and isn't counted as partly used. If another class needs that page, its allocation fails with `:pages_draining`, and succeeds after enough steps.
+- **An object that's larger than `slice_size` moves in slices.** The free copies the first, and you call `step()` for each of the rest. Until then the move can hold one extra page, which is *draining* and isn't counted as partly used. If another class needs that page, its allocation fails with `:pages_draining`, and succeeds after enough steps, unless the page will go back to a reserve.
 - **Even if you never call `step()`,** a class uses at most ⌈m / p⌉ pages, where m is the most objects that it has had at once.
 
 Beside its pages, a heap keeps 24 bytes for each object that its limits allow, and 44 for each page. If a class is larger than a slice, add up to 48 for each object, and if one is 65,534 bytes or larger, add 4. The layout has a table of 4 bytes for each size up to the largest class, in steps of the largest power of two that divides every class's size. So a single odd size makes the table four times as large as the largest class.
+
+## Reserves
+A page budget only holds while every class keeps to its count. To protect a class from the others, give it a *reserve*. While it has fewer objects than that, its allocations succeed, even if you never call `step()`. Size the heap for the reserves, and add some spare room for the classes to share:
+
+```stet
+import local/compactfit { Heap, Layout, Limits, SizeClass }
+
+const messages = 0
+const frames = 1
+
+fn main() {
+  layout = Layout.new(4096, [SizeClass { size: 128 }, SizeClass { size: 2048 }])
+  reserves: [Size; 2] = [1000, 400]
+  pages = layout.pages_to_reserve(reserves) + 16  // 232 for the reserves, and 16 spare.
+  objects = reserves.sum() + 500  // Spare pages are no use without spare objects.
+  var heap = Heap.new(layout, Limits { pages, objects, slice_size: 256 })
+  for class, count in reserves { heap.set_reserve(class, count) }
+
+  while heap.room(messages) > 0 { _ = heap.allocate(100) }  // A burst takes all that it can.
+
+  Console.print("{heap.usage(messages).objects} messages")  // 1500 messages
+  Console.print("room for {heap.room(frames)} frames")  // room for 400 frames
+}
+```
+
+A reserve starts at zero, and isn't a cap. You can set it at any time, and that moves no object. A class with reserve r and p slots to a page *ties up* the larger of r and its count of objects, and the larger of ⌈r / p⌉ and its own pages, draining ones included. The rest is *spare*, so what a class frees goes back to its own reserve first. With a tolerance above one, a class that has gone past its reserve and shrunk again can still hold extra pages, up to `max_pages` in all.
+
+An allocation or a reserve is refused if it would take either spare count below zero. Both fail with an `AllocateError`, which is the first of these that fits:
+1. `:too_many_objects`, if there are too few spare objects.
+2. `:pages_draining`, if the same call would succeed once steps had finished every pending move.
+3. `:out_of_pages`.
 
 ## What's proved
 These hold for any layout, any limits and any order of calls. The claims are in src/heap.stet, and the terms that they use are in src/terms.stet.
@@ -61,28 +95,36 @@ These hold for any layout, any limits and any order of calls. The claims are in 
 - `max_pages` is the most pages that so many objects could occupy within the tolerance, and no more.
 - A class only takes a page when all of its own are full, which gives the bound for a program that never calls `step`.
 - Every page is either free or counted by one class, and a class with no objects has no pages.
-- Give a heap `page_budget(counts)` pages and room for that many objects. Then an allocation that keeps every class within its count is never refused, if no move is pending.
+- Give a heap `page_budget(counts)` pages and room for that many objects. Then an allocation that keeps every class within its count is never refused, if no move is pending and no reserve is above its class's count.
+
+**Reserves**
+- While a class has fewer objects than its reserve, an allocation in it succeeds.
+- `spare_pages` and `spare_objects` are exactly what no class ties up.
+- `room` is zero just when the class's next allocation would be refused, and each one that succeeds lowers it by one.
+- Only `set_reserve` changes a reserve, and just the one that it names. It moves no object, and changes no object's bytes, no class's usage and not the count of free pages. Lowering a reserve always succeeds.
+- `pages_to_reserve` is the sum of ⌈r / p⌉ over the classes. That a new heap grants the reserves with that many pages, and not with fewer, is only tested.
 
 **Moves**
 - A `free` begins a move exactly when its hole would give its class one more partly used page than it tolerates, and sends at most one object to a new place. No other call adds a pending move, and an `allocate` only changes where an object is going when it calls one off.
 - A `step` finishes the move at the front of the queue, or gets a whole slice further with it. A `write` never sets that move back.
 
 **Refusals**
-- An allocation gets the smallest class that holds it. It's refused exactly when it's too large, when the heap has its limit of objects, or when its class is full and no page is free, and it gives the right reason.
+- An allocation gets the smallest class that holds it. If there's one, it's refused exactly when it would leave a spare count below zero, and so is a reserve. Each gives the right reason, which is `:pages_draining` exactly when the same call would succeed after enough steps.
+- With no reserves, that's exactly when the heap has its limit of objects, or when the class is full and no page is free.
 - A `free`, `bytes` or `write` is refused exactly when its handle refers to nothing, or the write doesn't fit its object.
 - A call that's refused changes nothing.
 
 **Panics and work**
-- None of the calls in the table panics, whatever handle or offset it's given. There are three exceptions. `usage` needs a class that's in the layout. `allocate` takes a `Size`, so passing an Int that's negative or over 2^56 panics in the caller: use `Size.of` on a number from outside. And `allocate` or `free` panics if a 64-bit counter runs out, which takes about 2^62 objects in one record, or 2^63 moves in one class.
-- `allocate`, `free`, `step`, `bytes` and `write` always end, and never allocate from the system.
+- None of the calls in the table panics, whatever handle, offset or count it's given. There are three exceptions. A call that names a class needs one that's in the layout. `allocate` takes a `Size`, so passing an Int that's negative or over 2^56 panics in the caller: use `Size.of` on a number from outside. So does passing a negative Int to `set_reserve`, which takes any other. And `allocate` or `free` panics if a 64-bit counter runs out, which takes about 2^62 objects in one record, or 2^63 moves in one class.
+- `allocate`, `free`, `step`, `bytes`, `write` and `set_reserve` always end, and never allocate from the system.
 - A `free` or a `step` makes at most one copy, of at most a slice, and a `write` stores your bytes at most twice. That counts the calls of `Memory.copy_part` and `Memory.store`. That no other code copies is only tested.
 
-The proofs stop at startup: `Layout.new` and `Heap.new` are proved to give a valid layout and an empty heap if they return, but panic if the machine hasn't the memory. `page_budget` panics if its total overflows an Int, which takes counts far beyond any heap's. Nothing stops a handle from another heap, or a made-up one, from matching a live object.
+The proofs stop at startup: `Layout.new` and `Heap.new` are proved to give a valid layout and an empty heap if they return, but panic if the machine hasn't the memory. `page_budget` and `pages_to_reserve` panic if their total overflows an Int, which takes counts far beyond any heap's. Nothing stops a handle from another heap, or a made-up one, from matching a live object.
 
 The proofs are in layers. src/links.stet, src/pool.stet and src/memory.stet each keep their own rules. src/proofs/sound.stet says what holds between any two of the heap's helpers, and src/proofs/balanced.stet what also holds between calls. The `ProofOnly` fields that they use are never worked out, and none is kept for each object or page. A program that imports the package proves some of its claims again when it's released, which adds about half a minute the first time.
 
 ## What's only tested
-- **The ceiling on work,** beyond the limits on copying. tests/no_loops.tests reads the source, and fails if a call on a heap can reach a loop, or a call of std that isn't on its short list. It can't see an operator that loops, such as `==` on two lists. test/ceiling.stet times the same calls in a tiny heap and in five huge ones, and fails if they take a hundred times as long.
+- **The ceiling on work,** beyond the limits on copying. tests/no_loops.tests reads the source, and fails if a call on a heap can reach a loop, or a call of std that isn't on its short list. It can't see an operator that loops, such as `==` on two lists. test/ceiling.stet times the same calls in a tiny heap and in six huge ones, one of them with 8,000 reserves, and fails if they take a hundred times as long.
 - **That all memory is touched at startup.** On Linux, test/touched.sh fills and empties heaps of 101 layouts, and fails if a call takes a page fault. Memory isn't locked, so a system with swap can still take it back.
 - **The heap's choices:** which object moves, which page a new object gets, that moves finish oldest first, and that a free copies a whole first slice. tests/ compares the heap's counts, refusals and bytes with those of a slow heap that makes the same choices.
 
