@@ -384,7 +384,6 @@ pub fn Heap.set_reserve(edit self, class: Size, count: Reserve) fails AllocateEr
   claim every handle: Handle { @contents(handle) == (old self).contents(handle) }
   claim every handle: Handle { not @has_moved(old self, handle) }
 
-  proof @layout.pages_to_hold_is_fewest(class, count)
   @state.set_reserve(class, count)
 }
 
@@ -446,7 +445,6 @@ pub proof fn draining_is_exact(heap: Heap, later: Heap, class: Size, reserve: Re
 
   heap.state.spare_is_bounded(class)
   heap.state.count_room(class)
-  later.state.count_room(class)
   later.state.none_drain()
 }
 

@@ -63,8 +63,6 @@ proof fn State.spare_is_bounded(self, index: Int) {
   claim @spare.pages + pages_tied_by(class) <= @spare.settled_pages + settled_pages_tied_by(class)
 
   sums_differ(@classes, _ => 0, objects_tied_by, index)
-  sums_differ(@classes, _ => 0, pages_tied_by, index)
-  sums_differ(@classes, _ => 0, settled_pages_tied_by, index)
   sums_differ(@classes, settled_pages_tied_by, pages_tied_by, index)
 }
 
@@ -111,10 +109,6 @@ proof fn sums_differ(classes: [Class], low: fn(Class) -> Int, high: fn(Class) ->
   require 0 <= index < classes.size and every class in classes { low(class) <= high(class) }
 
   claim classes.sum(high) - classes.sum(low) >= high(classes[index]) - low(classes[index])
-
-  sum_without(classes, index, low)
-  sum_without(classes, index, high)
-  sum_le(classes.without(index), low, high)
 }
 
 // The heap's terms add up the same counts that the running totals follow.
