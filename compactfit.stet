@@ -17,6 +17,7 @@ pub type Limits = heap.Limits
 pub type Capacity = links.Capacity
 pub type SliceSize = heap.SliceSize
 pub type Reserve = heap.Reserve
+pub type Cap = heap.Cap
 pub type Handle = heap.Handle
 pub type Usage = heap.Usage
 pub type AllocateError = heap.AllocateError

@@ -17,6 +17,9 @@ pub type SliceSize = Int where it >= 1
 // A count of objects that a class is sure to have room for.
 pub type Reserve = Int where it >= 0
 
+// A count of objects at which a class's allocations are refused.
+pub type Cap = Int where it >= 0
+
 pub data Limits {
   pages: Capacity,
   // The most objects that can be live at once, in all classes.
@@ -58,6 +61,7 @@ pub table AllocateError | reason: Str {
   too_many_objects      | "the heap's limit on objects leaves too few that aren't in use or reserved"
   out_of_pages          | "the heap has too few pages that aren't in use or reserved"
   pages_draining        | "the heap has too few spare pages until more of its pending moves finish"
+  at_cap                | "the object's size class is at its cap"
 }
 
 pub AllocateError is Shown {
@@ -395,6 +399,20 @@ pub fn Heap.reserve_of(self, class: Size) -> Size {
   @state.classes[class].reserve
 }
 
+// Refuses a class's allocations while it has this many objects or more, or with none, takes its cap
+// off. The class keeps the objects that it has, and can still fill a reserve that's above its cap.
+pub fn Heap.set_cap(edit self, class: Size, count: Cap?) {
+  require class < @layout.classes.size
+
+  @state.classes[class].cap = count
+}
+
+pub fn Heap.cap_of(self, class: Size) -> Cap? {
+  require class < @layout.classes.size
+
+  @state.classes[class].cap
+}
+
 // The number of free pages that no reserve needs.
 pub fn Heap.spare_pages(self) -> Size {
   claim never panics
@@ -431,7 +449,8 @@ pub fn Heap.room(self, class: Size) -> Size {
   slots = (@spare_pages() + state.tied_pages()) * state.slots_per_page
 
   // A pending move holds two slots, but gives one up to an allocation that needs it.
-  min(objects, slots) - state.object_count
+  room = min(objects, slots) - state.object_count
+  if state.room_under_cap() is some(allowed) { min(room, allowed) } else { room }
 }
 
 // A call is refused as `:pages_draining` just if steps alone would let it succeed. By the claims of

@@ -36,6 +36,14 @@ type Class {
   reserve: u32 = 0,
   // The fewest pages that hold `reserve` objects.
   reserved_pages: u32 = 0,
+  cap: Cap? = none,
+}
+
+// How many more objects the class's cap allows, if it has one. A reserve is a promise, so a cap
+// that's below it only applies once the reserve is filled.
+fn Class.room_under_cap(self) -> Int? {
+  most = max(try @cap, Int(@reserve))
+  max(most - @object_count, 0)
 }
 
 // This is apart from the Heap, whose claims have to hold whenever it's passed to a helper.
@@ -145,6 +153,7 @@ inline fn State.allocate(edit self, class_index: Size, size: Size) -> Handle fai
   claim if fails :out_of_pages { old @spare.settled_pages == 0 }
   claim never fails :too_large
 
+  if @classes[class_index].room_under_cap() == 0 { fail :at_cap }
   if @spare.objects == 0 and @classes[class_index].object_count >= @classes[class_index].reserve {
     fail :too_many_objects
   }

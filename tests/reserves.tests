@@ -5,18 +5,18 @@ import random
 import ../src/heap { are_same }
 
 // A page holds four objects of the small class, or two of the large one.
-const small = 0
-const large = 1
+pub const small = 0
+pub const large = 1
 
 fn two_classes(small_tolerance: Tolerance) -> Layout {
   Layout.new(64, [SizeClass { size: 16, tolerance: small_tolerance }, SizeClass { size: 32 }])
 }
 
-fn new_heap(pages: Capacity, objects: Capacity = 100, small_tolerance: Tolerance = 1) -> Heap {
+pub fn new_heap(pages: Capacity, objects: Capacity = 100, small_tolerance: Tolerance = 1) -> Heap {
   Heap.new(two_classes(small_tolerance), Limits { pages, objects, slice_size: 16 })
 }
 
-fn allocate(edit target: Heap, class: Size, count: Size = 1) -> List<Handle> {
+pub fn allocate(edit target: Heap, class: Size, count: Size = 1) -> List<Handle> {
   List.filled_by(count, _ => target.allocate(target.layout.classes[class].size))
 }
 
@@ -69,7 +69,7 @@ test "lowering a reserve gives its room back" {
 }
 
 // Two pages, one of which is draining. The handle is that of the large object that's moving out.
-fn heap_in_mid_move(large_reserve: Size) -> (Heap, Handle) {
+pub fn heap_in_mid_move(large_reserve: Size) -> (Heap, Handle) {
   var heap = new_heap(pages: 2)
   heap.set_reserve(large, large_reserve)
   handles = allocate(edit heap, large, 3)
@@ -79,7 +79,7 @@ fn heap_in_mid_move(large_reserve: Size) -> (Heap, Handle) {
   (heap, handles[2])
 }
 
-const written = "these bytes fill two full slices"
+pub const written = "these bytes fill two full slices"
 
 test "a call is told when steps would let it succeed" {
   var (heap, _) = heap_in_mid_move(large_reserve: 2)
