@@ -22,7 +22,13 @@ type ClassIndex = Int where 0 <= it < 5
 type Count = Int where 0 <= it <= 61
 
 // A u8 picks one of the live objects, or a position in one.
-type Call = allocate(Request) | free(u8) | write(u8, u8, u8) | step | reserve(ClassIndex, Count)
+type Call =
+  | allocate(Request)
+  | free(u8)
+  | write(u8, u8, u8)
+  | step
+  | reserve(ClassIndex, Count)
+  | cap(ClassIndex, Count?)
 
 type Share { reserve: Int, objects: Int, pages: Int, settled_pages: Int }
 
@@ -33,6 +39,7 @@ type Trial {
   freed: Set<Handle> = Set(),
   peak_counts: [Int; 5] = [0; 5],
   reserves: [Int; 5] = [0; 5],
+  caps: [Int?; 5] = [none; 5],
   rng: random.Rng = random.new(1),
 }
 
@@ -50,6 +57,7 @@ fn Trial.make(edit self, call: Call) {
     :write(pick, from, to) => if @picked(pick) is some(handle) { @write(handle, from, to) }
     :step => @step()
     :reserve(class, count) => @set_reserve(class, count)
+    :cap(class, count) => @set_cap(class, count)
   }
 
   @check_rules()
@@ -87,6 +95,10 @@ fn Trial.refusal(self, size: Request) -> AllocateError? {
   class = class_of(size) else return :too_large
   var shares = @shares()
   edit share = shares[class]
+  if @caps[class] is some(cap) and share.objects >= cap and share.objects >= share.reserve {
+    return :at_cap
+  }
+
   share.objects += 1
   share.pages = max(share.pages, share.objects.ceil_div(per_page(class)))
   share.settled_pages = max(share.settled_pages, share.objects.ceil_div(per_page(class)))
@@ -128,8 +140,25 @@ fn Trial.set_reserve(edit self, class: ClassIndex, count: Count) {
 
   @reserves[class] = count
   expect @refusal_of(shares) is none
+  @expect_same_objects(before)
+}
+
+fn Trial.set_cap(edit self, class: ClassIndex, count: Count?) {
+  before = copy self
+  @heap.set_cap(class, count)
+  @caps[class] = count
+
+  @expect_same_objects(before)
+  expect @heap.spare_pages() == before.heap.spare_pages()
+  expect @heap.spare_objects() == before.heap.spare_objects()
+  for other in 0..5 {
+    expect other == class or @heap.room(other) == before.heap.room(other)
+  }
+}
+
+fn Trial.expect_same_objects(self, before: Trial) {
   expect @homes() == before.homes() and @left_to_copy() == before.left_to_copy()
-  for other in 0..5 { expect @heap.usage(other) == before.heap.usage(other) }
+  for class in 0..5 { expect @heap.usage(class) == before.heap.usage(class) }
 }
 
 fn Trial.free(edit self, handle: Handle) {
@@ -193,6 +222,7 @@ fn Trial.check_rules(self) {
     if tolerance == 1 { expect fills.size == fills.sum().ceil_div(per_page(class)) }
     expect usage.pages <= @peak_counts[class].ceil_div(per_page(class))
     expect @heap.reserve_of(class) == @reserves[class]
+    expect @heap.cap_of(class) == @caps[class]
     expect @heap.room(class) == allocations_in_a_row(@heap, class)
     expect usage.objects + @heap.room(class) >= @reserves[class]
     pages += usage.pages
@@ -267,6 +297,25 @@ test "the rules hold while classes compete for a few pages, and their reserves c
     } else {
       trial.make(random_call(edit rng, class_sizes[1 + turn / 500], is_filling: turn % 100 < 50))
     }
+  }
+}
+
+test "the rules hold while caps come and go, above and below the reserves" {
+  tolerances: [SmallTolerance; 5] = each([1, 1, 1, 1, 1], [2, 3, 2, 3, 2])
+  objects = each(18, 60)
+  var trial = Trial.new(Setup { tolerances, pages: 8, objects, slice_size: 3 })
+  var rng = random.new(objects)
+  for turn in 0..1500 {
+    favorite = 1 + turn / 500
+    class = if rng.chance(0.7) { favorite } else { rng.below(5) }
+    count = rng.below(6 * per_page(favorite))
+    trial.make(match rng.below(20) {
+      0..=1 => :cap(class, count)
+      2 => :cap(class, none)
+      3 => :reserve(class, count)
+      4 => :reserve(class, 0)
+      else => random_call(edit rng, class_sizes[favorite], is_filling: turn % 100 < 60)
+    })
   }
 }
 

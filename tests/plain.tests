@@ -15,6 +15,7 @@ type Class {
   draining: List<Int> = [],
   moves_begun: Int = 0,
   reserve: Int = 0,
+  cap: Int? = none,
 }
 
 // What a call asks for one class.
@@ -39,6 +40,9 @@ pub fn PlainHeap.new(layout: Layout, limits: Limits) -> PlainHeap {
 
 pub fn PlainHeap.allocate(edit self, bytes: [u8]) -> Int fails AllocateError {
   class = @layout.classes.find_where(each => bytes.size <= each.size) else fail :too_large
+  objects = @objects.count((_, object) => object.class == class)
+  is_reserved = objects < @classes[class].reserve
+  if @classes[class].cap is some(cap) and objects >= cap and not is_reserved { fail :at_cap }
   @check_room(class, :one_more)
   if @classes[class].partial.is_empty() { @open_page(class) }
 
@@ -113,6 +117,10 @@ pub fn PlainHeap.set_reserve(edit self, class: Size, count: Size) fails Allocate
 }
 
 pub fn PlainHeap.reserve_of(self, class: Size) -> Int { @classes[class].reserve }
+
+pub fn PlainHeap.set_cap(edit self, class: Size, count: Int?) { @classes[class].cap = count }
+
+pub fn PlainHeap.cap_of(self, class: Size) -> Int? { @classes[class].cap }
 
 pub fn PlainHeap.spare_objects(self) -> Int { @spare_after(0, :nothing).objects }
 

@@ -1,7 +1,7 @@
 // Makes each call on both a heap and the plain one, and expects the same answers. That covers which
 // object moves, since it decides what later calls do.
 
-import compactfit { AccessError, AllocateError, Handle, Heap, Layout, Limits, SizeClass }
+import compactfit { AccessError, AllocateError, Cap, Handle, Heap, Layout, Limits, SizeClass }
 import random
 import ./plain { PlainHeap }
 
@@ -94,13 +94,35 @@ fn Twins.reserve_any(edit self) {
     == refusal(() => @plain.set_reserve(class, count))
 }
 
+// A cap is often at the edge of what the class has, has reserved or can have.
+fn Twins.cap_any(edit self) {
+  class = @rng.below(@heap.layout.classes.size)
+  objects = @heap.usage(class).objects
+  count: Cap? = match @rng.below(6) {
+    0 => @rng.below(objects + 1)
+    1 => objects + @rng.below(3)
+    2 => @rng.below(@heap.reserve_of(class) + 2)
+    3 => objects + @heap.room(class) + @rng.below(2)
+    else => none
+  }
+
+  @heap.set_cap(class, count)
+  @plain.set_cap(class, count)
+}
+
 fn refusal<E>(call: fn() fails E) -> E? {
   call() catch error { return error }
   none
 }
 
 // Fills and empties the heaps twice.
-fn Twins.swing(edit self, calls: Int, step_chance: F64, sets_reserves: Bool = false) {
+fn Twins.swing(
+  edit self,
+  calls: Int,
+  step_chance: F64,
+  sets_reserves: Bool = false,
+  sets_caps: Bool = false,
+) {
   for turn in 0..calls {
     is_filling = turn % (calls / 2) < calls / 4
     if @rng.chance(step_chance) {
@@ -108,6 +130,8 @@ fn Twins.swing(edit self, calls: Int, step_chance: F64, sets_reserves: Bool = fa
       @plain.step()
     } else if sets_reserves and @rng.chance(0.1) {
       @reserve_any()
+    } else if sets_caps and @rng.chance(0.1) {
+      @cap_any()
     } else if @rng.chance(0.2) {
       @write_any()
       @use_freed()
@@ -131,6 +155,7 @@ fn Twins.expect_same_counts(self) {
   for class in 0..@heap.layout.classes.size {
     expect @heap.usage(class) == @plain.usage(class)
     expect @heap.reserve_of(class) == @plain.reserve_of(class)
+    expect @heap.cap_of(class) == @plain.cap_of(class)
   }
 
   expect @heap.pending_moves() == @plain.pending_moves()
@@ -160,6 +185,7 @@ test "any small heap gives the plain one's answers" (
   var twins = Twins.new(layout, Limits { pages, objects, slice_size: slice_size + 1 }, seed)
   twins.swing(400, step_chance: F64(seed % 3) / 4.0)
   twins.swing(400, step_chance: F64(seed % 3) / 4.0, sets_reserves: true)
+  twins.swing(400, step_chance: F64(seed % 3) / 4.0, sets_reserves: true, sets_caps: true)
 }
 
 test "a controller's heap gives the plain one's answers" {
@@ -199,4 +225,5 @@ test "more classes than a handle can name give the plain heap's answers" {
   twins.swing(1600, step_chance: 0.1)
   for class in 30..=32 { expect twins.heap.usage(class).moves_begun > 0 }
   twins.swing(800, step_chance: 0.1, sets_reserves: true)
+  twins.swing(800, step_chance: 0.1, sets_caps: true)
 }
