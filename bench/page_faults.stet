@@ -54,6 +54,7 @@ fn use_all_of(edit heap: Heap, edit handles: [Handle?]) {
     size = heap.layout.classes[class].size
     count = (heap.free_pages() - 1) * heap.layout.objects_per_page(class)
     heap.set_reserve(class, count)
+    heap.set_cap(class, count)
     for edit handle in handles[..count] {
       // A page is left over for this, so that every record gets to hold the largest object too.
       heap.free(heap.allocate(largest))
@@ -74,6 +75,7 @@ fn use_all_of(edit heap: Heap, edit handles: [Handle?]) {
     }
 
     heap.set_reserve(class, 0)
+    heap.set_cap(class, none)
   }
 }
 

@@ -10,7 +10,8 @@ const slice_size = 16
 const batch_size = 64
 
 // `backlog` objects are freed at the start, which leaves that many holes or pending moves. The
-// objects are all in the last class, and each of the `idle_classes` before it has a reserve of one.
+// objects are all in the last class, and each of the `idle_classes` before it has a reserve and a
+// cap of one.
 type Shape {
   name: Str,
   size: Size,
@@ -36,7 +37,13 @@ const large: [Shape] = [
   },
   Shape { name: "many pending moves", size: 32, per_page: 8, pages: 100_000, backlog: 50_000 },
   Shape { name: "large objects", size: 500_000, per_page: 4, pages: 64 },
-  Shape { name: "many reserves", size: 8_004, per_page: 2, pages: 256, idle_classes: 8_000 },
+  Shape {
+    name: "many reserves and caps",
+    size: 8_004,
+    per_page: 2,
+    pages: 256,
+    idle_classes: 8_000,
+  },
 ]
 
 // The objects are kept oldest first.
@@ -49,7 +56,11 @@ fn Load.new(shape: Shape) -> Load {
   objects = shape.pages * shape.per_page
   limits = Limits { pages: shape.pages + idle, objects: objects + idle, slice_size }
   var heap = Heap.new(Layout.new(shape.size * shape.per_page, classes), limits)
-  for class in 0..idle { heap.set_reserve(class, 1) }
+  for class in 0..idle {
+    heap.set_reserve(class, 1)
+    heap.set_cap(class, 1)
+  }
+
   var handles = Deque<Handle>()
   all = List.filled_by(objects, _ => heap.allocate(shape.size))
 
@@ -101,6 +112,23 @@ fn Load.reserve_all_room(edit self) {
   panic("a reserve was granted without room")
 }
 
+fn Load.time_caps(edit self) -> Duration {
+  start = Clock.monotonic()
+  for _ in 0..16 * batch_size {
+    @allocate_over_cap()
+    @heap.set_cap(@class, none)
+  }
+
+  Clock.monotonic() - start
+}
+
+fn Load.allocate_over_cap(edit self) {
+  @heap.set_cap(@class, 0)
+  if @heap.cap_of(@class) != 0 or @heap.room(@class) > 0 { panic("the cap wasn't set") }
+  _ = @heap.allocate(@size) catch :at_cap { return }
+  panic("a class went past its cap")
+}
+
 // Other programs can only slow a batch down, so each heap is judged by its fastest.
 fn compare<E>(name: Str, edit load: Load, time: fn(edit Load) -> Duration fails E) {
   var tiny_load = Load.new(tiny), usual = 1h, best = 1h
@@ -118,6 +146,7 @@ fn main() {
     var load = Load.new(shape)
     compare(shape.name, edit load, timed => timed.time_batch())
     compare("{shape.name}, when reserving", edit load, timed => timed.time_reserves())
+    compare("{shape.name}, when capping", edit load, timed => timed.time_caps())
     if load.heap.usage(load.class).moves_begun == 0 { panic("no object moved") }
   }
 }
