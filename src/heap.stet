@@ -108,6 +108,9 @@ pub type Heap { pub readonly layout: Layout, pub readonly slice_size: SliceSize,
   claim every pub method except [set_reserve] {
     every class in 0..@layout.classes.size { @reserve_of(class) == (old self).reserve_of(class) }
   }
+  claim every pub method except [set_cap] {
+    every class in 0..@layout.classes.size { @cap_of(class) == (old self).cap_of(class) }
+  }
   // A freed handle never refers to anything again.
   claim every pub method {
     every handle: Handle {
@@ -121,6 +124,7 @@ pub fn Heap.new(take layout: Layout, limits: Limits) -> Heap {
   claim result.limits() == limits and result.free_pages() == limits.pages
   claim every handle: Handle { result.contents(handle) is none }
   claim every class in 0..layout.classes.size { result.reserve_of(class) == 0 }
+  claim every class in 0..layout.classes.size { result.cap_of(class) is none }
   claim result.spare_pages() == limits.pages and result.spare_objects() == limits.objects
 
   state = State.new(layout, limits)
@@ -146,7 +150,8 @@ pub fn Heap.allocate(edit self, size: Size) -> Handle fails AllocateError {
     if @has_moved(old self, other) { @pending_moves() == (old self).pending_moves() - 1 }
   }
 
-  // It's only refused for want of room, and a class only takes a page when all of its own are full.
+  // It's only refused at a cap or for want of room, and a class only takes a page when all of its
+  // own are full.
   claim (fails :too_large) == every class in @layout.classes { size > class.size }
   claim every class in 0..@layout.classes.size {
     if @layout.is_class_of(size, class) {
@@ -163,10 +168,17 @@ pub fn Heap.allocate(edit self, size: Size) -> Handle fails AllocateError {
     }
   }
 
-  // No other class can starve one that's short of its reserve.
+  // Neither a cap nor another class can starve one that's short of its reserve.
   claim every class in 0..@layout.classes.size {
     is_short = (old self).usage(class).objects < (old self).reserve_of(class)
     if @layout.is_class_of(size, class) and is_short { succeeds }
+  }
+
+  // No burst takes a class past its cap, except to fill its reserve.
+  claim every class in 0..@layout.classes.size {
+    if succeeds and @layout.is_class_of(size, class) and @cap_of(class) is some(cap) {
+      @usage(class).objects <= max(cap, @reserve_of(class))
+    }
   }
 
   // A class's room counts down to its first refusal.
@@ -359,7 +371,7 @@ pub fn Heap.free_pages(self) -> Size {
 }
 
 // Guarantees a class room for this many objects, counting those that it has, in place of its last
-// reserve. It may still go past that, while there's spare room.
+// reserve. It may still go past that, while there's spare room and it's below any cap.
 pub fn Heap.set_reserve(edit self, class: Size, count: Reserve) fails AllocateError {
   require class < @layout.classes.size
 
@@ -378,8 +390,9 @@ pub fn Heap.set_reserve(edit self, class: Size, count: Reserve) fails AllocateEr
       == if succeeds and other == class { count } else { (old self).reserve_of(other) }
   }
 
-  // A class can reserve exactly what it has or could allocate, and can always reserve less.
-  claim succeeds == (count <= (old self).usage(class).objects + (old self).room(class))
+  // A class can reserve exactly what it has or could allocate with no cap, and can always reserve
+  // less.
+  claim succeeds == (count <= (old self).usage(class).objects + (old self).uncapped_room(class))
   claim if count <= (old self).reserve_of(class) { succeeds }
 
   // Nothing changes but the reserve and what's spare.
@@ -404,7 +417,31 @@ pub fn Heap.reserve_of(self, class: Size) -> Size {
 pub fn Heap.set_cap(edit self, class: Size, count: Cap?) {
   require class < @layout.classes.size
 
-  @state.classes[class].cap = count
+  claim never panics
+  claim terminates
+  claim never allocates
+  claim every other in 0..@layout.classes.size {
+    @cap_of(other) == if other == class { count } else { (old self).cap_of(other) }
+  }
+
+  // It costs no object and no byte, and leaves the moves as they were.
+  claim every handle: Handle { @contents(handle) == (old self).contents(handle) }
+  claim every handle: Handle { not @has_moved(old self, handle) }
+  claim every other in 0..@layout.classes.size { @usage(other) == (old self).usage(other) }
+  claim @pending_moves() == (old self).pending_moves()
+    and @bytes_left_in_oldest_move() == (old self).bytes_left_in_oldest_move()
+
+  // It ties up no room, and limits no other class.
+  claim @free_pages() == (old self).free_pages()
+  claim @spare_pages() == (old self).spare_pages()
+  claim @spare_objects() == (old self).spare_objects()
+  claim every other in 0..@layout.classes.size {
+    if other != class {
+      @room(other) == (old self).room(other) and @refusal(other) == (old self).refusal(other)
+    }
+  }
+
+  @state.set_cap(class, count)
 }
 
 pub fn Heap.cap_of(self, class: Size) -> Cap? {
@@ -440,6 +477,7 @@ pub fn Heap.room(self, class: Size) -> Size {
   claim never panics
   claim (result > 0) == (@refusal(class) is none)
   claim @usage(class).objects + result >= @reserve_of(class)
+  claim if @cap_of(class) is none { result == @uncapped_room(class) }
 
   proof @layout.pages_to_hold_is_fewest(class, @reserve_of(class))
   proof @state.spare_is_bounded(class)
@@ -467,14 +505,16 @@ pub proof fn draining_is_exact(heap: Heap, later: Heap, class: Size, reserve: Re
   later.state.none_drain()
 }
 
-// With no reserves, refusals go by what's free.
+// With no reserves, refusals go by a class's own cap and by what's free.
 pub proof fn no_reserves_hold_nothing_back(heap: Heap, class: Size) {
   require class < heap.layout.classes.size
   require every other in 0..heap.layout.classes.size { heap.reserve_of(other) == 0 }
 
   claim heap.spare_pages() == heap.free_pages()
   claim heap.spare_objects() == heap.limits().objects - heap.object_count()
-  claim if heap.object_count() == heap.limits().objects {
+  claim if heap.is_at_cap(class) {
+    heap.refusal(class) == :at_cap
+  } else if heap.object_count() == heap.limits().objects {
     heap.refusal(class) == :too_many_objects
   } else if not heap.is_full(class) or heap.free_pages() > 0 {
     heap.refusal(class) is none
@@ -490,7 +530,7 @@ pub proof fn no_reserves_hold_nothing_back(heap: Heap, class: Size) {
 }
 
 // In a heap with the pages that `page_budget` gives for some counts of objects, no reserve above
-// them and no move pending, an allocation that stays within those counts is never refused.
+// them and no move pending, an allocation that stays within those counts is only refused at a cap.
 pub proof fn budget_is_enough(heap: Heap, counts: [Size], class: Size) {
   require counts.size == heap.layout.classes.size and class < counts.size
   require heap.limits().pages >= heap.layout.page_budget(counts)
@@ -499,7 +539,7 @@ pub proof fn budget_is_enough(heap: Heap, counts: [Size], class: Size) {
   require every index, count in counts { heap.usage(index).objects + Int(index == class) <= count }
   require every index, count in counts { heap.reserve_of(index) <= count }
 
-  claim heap.refusal(class) is none
+  claim heap.is_at_cap(class) or heap.refusal(class) is none
 
   heap.sums_are_within(counts, class, counts.size)
 }

@@ -62,8 +62,9 @@ type State {
   queue_links: Links<Move>,
   spare: Spare,
   layout: ProofOnly<Layout>,
-  // Each class's reserve, kept apart so that a helper needn't claim to leave it alone.
+  // Each class's reserve and cap, kept apart so that a helper needn't claim to leave them alone.
   reserves: ProofOnly<List<Int>>,
+  caps: ProofOnly<List<Cap?>>,
   // By each object's id, what it should hold, and the address where it is or where it's going.
   contents: ProofOnly<List<List<u8>>>,
   homes: ProofOnly<List<Int>>,
@@ -85,7 +86,7 @@ fn State.new(layout: Layout, limits: Limits) -> State {
   claim result.objects.values.size == limits.objects + 1
     and result.objects.vacancies == limits.objects
   claim every class in result.objects.class_of { class == vacant }
-  claim every class in result.classes { class.reserve == 0 }
+  claim every class in result.classes { class.reserve == 0 and class.cap is none }
   claim result.spare.objects == limits.objects and result.spare.pages == limits.pages
 
   classes = List.filled_by(layout.classes.size, class => Class {
@@ -110,6 +111,7 @@ fn State.new(layout: Layout, limits: Limits) -> State {
     spare: Spare { objects: limits.objects, pages: limits.pages, settled_pages: limits.pages },
     layout: proof_only(layout),
     reserves: proof_only(range_list(0, layout.classes.size).map(_ => 0)),
+    caps: proof_only(classes.map(class => class.cap)),
     contents: proof_only(range_list(0, limits.objects + 1).map(_ => List<u8>())),
     homes: proof_only(range_list(0, limits.objects + 1).map(_ => 0)),
     holders: proof_only(range_list(0, limits.pages * layout.page_size).map(_ => nobody)),
@@ -124,6 +126,7 @@ fn State.new(layout: Layout, limits: Limits) -> State {
 inline fn State.allocate(edit self, class_index: Size, size: Size) -> Handle fails AllocateError {
   spec was = (old @classes)[class_index]
   spec is_full = was.partial.size == 0 and was.draining.size == 0
+  spec is_at_cap = was.cap is some(cap) and was.object_count >= max(cap, Int(was.reserve))
   spec lacks_object = was.object_count >= was.reserve and old @spare.objects == 0
   spec lacks_page = is_full and was.page_count >= was.reserved_pages and old @spare.pages == 0
 
@@ -147,8 +150,9 @@ inline fn State.allocate(edit self, class_index: Size, size: Size) -> Handle fai
   claim @spare.objects + objects_tied_by(@classes[class_index])
     == old @spare.objects + objects_tied_by(was)
   claim @spare.pages + pages_tied_by(@classes[class_index]) == old @spare.pages + pages_tied_by(was)
-  claim (fails :too_many_objects) == lacks_object
-  claim if not lacks_object { fails == lacks_page }
+  claim (fails :at_cap) == is_at_cap
+  claim (fails :too_many_objects) == (lacks_object and not is_at_cap)
+  claim if not is_at_cap and not lacks_object { fails == lacks_page }
   claim if fails :pages_draining { old @spare.settled_pages > 0 }
   claim if fails :out_of_pages { old @spare.settled_pages == 0 }
   claim never fails :too_large
@@ -240,6 +244,17 @@ inline fn State.write(edit self, id: Id<Object>, offset: Int, bytes: [u8]) fails
   if not 0 <= offset <= Int(size) - bytes.size { fail :out_of_bounds }
   @memory.store(place.address(), offset, bytes)
   @contents = proof_only(@contents_after(id, offset, bytes))
+}
+
+fn State.set_cap(edit self, class_index: Size, count: Cap?) {
+  proved require @is_balanced() and class_index < @classes.size
+  claim never panics
+  claim @is_balanced() and @has_moves_begun_of(old self)
+  claim @caps == (old @caps).with_item_at(class_index, count)
+
+  @classes[class_index].cap = count
+  @caps = proof_only(@caps.with_item_at(class_index, count))
+  proof @one_class_changed(old self, class_index)
 }
 
 fn State.find(self, handle: Handle) -> Id<Object>? {

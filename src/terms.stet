@@ -29,7 +29,24 @@ pub spec fn Heap.keeps_others(self, was: Heap, handle: Handle) -> Bool {
 pub spec fn Heap.refusal(self, class: Size) -> AllocateError? {
   require class < @layout.classes.size
 
+  if @is_at_cap(class) { return :at_cap }
   @shortage(class, @reserve_of(class), 1, Int(@is_full(class)))
+}
+
+// Whether a class has as many objects as its cap or more, and isn't short of its reserve.
+pub spec fn Heap.is_at_cap(self, class: Size) -> Bool {
+  require class < @layout.classes.size
+
+  objects = @usage(class).objects
+  @cap_of(class) is some(cap) and objects >= cap and objects >= @reserve_of(class)
+}
+
+// The room that a class would have with no cap.
+pub spec fn Heap.uncapped_room(self, class: Size) -> Int {
+  require class < @layout.classes.size
+
+  slots = (@spare_pages() + @tied_pages(class)) * @layout.objects_per_page(class)
+  min(@spare_objects() + @tied_objects(class), slots) - @usage(class).objects
 }
 
 // Why a class can't have this reserve now, if it can't.
@@ -82,7 +99,7 @@ pub spec fn Heap.tied_settled_pages(self, class: Int) -> Int {
 
 pub spec fn Heap.spare_settled_pages(self) -> Int { @state.spare.settled_pages }
 
-// The two heaps' classes have the same reserves, objects and pages, apart from draining ones.
+// The two heaps' classes have the same reserves, caps, objects and pages, apart from draining ones.
 pub spec fn Heap.settles_like(self, other: Heap) -> Bool {
   identical(@layout, other.layout)
     and @spare_objects() == other.spare_objects()
@@ -91,6 +108,7 @@ pub spec fn Heap.settles_like(self, other: Heap) -> Bool {
       ours = @usage(class)
       theirs = other.usage(class)
       @reserve_of(class) == other.reserve_of(class)
+        and @cap_of(class) == other.cap_of(class)
         and ours.objects == theirs.objects
         and ours.pages - ours.draining_pages == theirs.pages - theirs.draining_pages
     }

@@ -42,6 +42,7 @@ spec fn State.has_its_shape(self) -> Bool {
     and @queue.size + @moves.vacancies + 1 == @moves.values.size
     and @holders.size == @memory.page_of.size
     and @reserves.size == @classes.size
+    and @caps.size == @classes.size
     and @homes.size == objects
     and @contents.size == objects
 }
@@ -62,6 +63,7 @@ spec fn State.classes_are_sound(self) -> Bool {
       and class.pending_moves == @moves.class_of.count_of(index)
       and class.reserve == @reserves[index]
       and class.reserved_pages == @layout.pages_to_hold(index, @reserves[index])
+      and class.cap == @caps[index]
   }
 }
 
