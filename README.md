@@ -37,6 +37,7 @@ demo/main.stet is a longer program, which spreads its steps over a controller's 
 | `write(handle, offset, bytes)` | Overwrites part of an object. | Your bytes, twice during a move |
 | `has(handle)`, `usage(class)`, `free_pages()` | Say what the heap holds. A class is named by its position in the layout. | Nothing |
 | `set_reserve(class, count)`, `reserve_of(class)` | Set and read how many objects a class is sure to have room for. | Nothing |
+| `set_cap(class, count)`, `cap_of(class)` | Set and read the count of objects at which a class's allocations are refused. `none` means no cap. | Nothing |
 | `spare_pages()`, `spare_objects()` | Say what's neither in use nor reserved. | Nothing |
 | `room(class)` | Says exactly how many allocations in a class would now succeed in a row. | Nothing |
 
@@ -76,10 +77,40 @@ fn main() {
 
 A reserve starts at zero, and isn't a cap. You can set it at any time, and that moves no object. A class with reserve r and p slots to a page *ties up* the larger of r and its count of objects, and the larger of ⌈r / p⌉ and its own pages, draining ones included. The rest is *spare*, so what a class frees goes back to its own reserve first. With a tolerance above one, a class that has gone past its reserve and shrunk again can still hold extra pages, up to `max_pages` in all.
 
-An allocation or a reserve is refused if it would take either spare count below zero. Both fail with an `AllocateError`, which is the first of these that fits:
-1. `:too_many_objects`, if there are too few spare objects.
-2. `:pages_draining`, if the same call would succeed once steps had finished every pending move.
-3. `:out_of_pages`.
+## Caps
+That burst took all 500 spare objects. To leave some for the other classes, give its class a *cap*:
+
+```stet
+import local/compactfit { Heap, Layout, Limits, SizeClass }
+
+const messages = 0
+const frames = 1
+
+fn main() {
+  layout = Layout.new(4096, [SizeClass { size: 128 }, SizeClass { size: 2048 }])
+  var heap = Heap.new(layout, Limits { pages: 248, objects: 1900, slice_size: 256 })
+  heap.set_reserve(messages, 1000)
+  heap.set_reserve(frames, 400)
+  heap.set_cap(messages, 1200)
+
+  loop { _ = heap.allocate(100) catch :at_cap { break } }  // The same burst, in the same heap.
+
+  Console.print("{heap.usage(messages).objects} messages")  // 1200 messages
+  Console.print("room for {heap.room(frames)} frames")  // room for 420 frames
+}
+```
+
+A class starts with no cap, and `set_cap(class, none)` takes one off. You can set any count at any time. A cap ties up no room, and frees and moves nothing, so a class that's over its new cap keeps its objects, and can allocate again once it has fewer than the cap.
+
+**A cap doesn't cut into a reserve.** A class is *at its cap* when it has at least as many objects as its cap, and isn't short of its reserve. So to stop a class altogether, set both to zero.
+
+## Refusals
+An allocation or a reserve is refused if it would take either spare count below zero, and an allocation has two more reasons. Both fail with an `AllocateError`, which is the first of these that fits:
+1. `:too_large`, if no class holds the object.
+2. `:at_cap`, if the object's class is at its cap. It doesn't go to a larger class instead.
+3. `:too_many_objects`, if there are too few spare objects.
+4. `:pages_draining`, if the same call would succeed once steps had finished every pending move.
+5. `:out_of_pages`.
 
 ## What's proved
 These hold for any layout, any limits and any order of calls. The claims are in src/heap.stet, and the terms that they use are in src/terms.stet.
@@ -95,28 +126,33 @@ These hold for any layout, any limits and any order of calls. The claims are in 
 - `max_pages` is the most pages that so many objects could occupy within the tolerance, and no more.
 - A class only takes a page when all of its own are full, which gives the bound for a program that never calls `step`.
 - Every page is either free or counted by one class, and a class with no objects has no pages.
-- Give a heap `page_budget(counts)` pages and room for that many objects. Then an allocation that keeps every class within its count is never refused, if no move is pending and no reserve is above its class's count.
+- Give a heap `page_budget(counts)` pages and room for that many objects. Then an allocation that keeps every class within its count is never refused, if its class isn't at its cap, no move is pending and no reserve is above its class's count.
 
 **Reserves**
-- While a class has fewer objects than its reserve, an allocation in it succeeds.
+- While a class has fewer objects than its reserve, an allocation in it succeeds, whatever its cap is.
 - `spare_pages` and `spare_objects` are exactly what no class ties up.
 - `room` is zero just when the class's next allocation would be refused, and each one that succeeds lowers it by one.
 - Only `set_reserve` changes a reserve, and just the one that it names. It moves no object, and changes no object's bytes, no class's usage and not the count of free pages. Lowering a reserve always succeeds.
 - `pages_to_reserve` is the sum of ⌈r / p⌉ over the classes. That a new heap grants the reserves with that many pages, and not with fewer, is only tested.
+
+**Caps**
+- An allocation is refused as `:at_cap` exactly when its class is at its cap. None leaves its class with more objects than the larger of its cap and its reserve.
+- A new heap has no caps. Only `set_cap` changes one, and just the one that it names.
+- Setting a cap frees and moves no object, and changes no object's bytes, no class's usage and neither spare count. Nor does it change another class's room, or the answer to its next allocation.
 
 **Moves**
 - A `free` begins a move exactly when its hole would give its class one more partly used page than it tolerates, and sends at most one object to a new place. No other call adds a pending move, and an `allocate` only changes where an object is going when it calls one off.
 - A `step` finishes the move at the front of the queue, or gets a whole slice further with it. A `write` never sets that move back.
 
 **Refusals**
-- An allocation gets the smallest class that holds it. If there's one, it's refused exactly when it would leave a spare count below zero, and so is a reserve. Each gives the right reason, which is `:pages_draining` exactly when the same call would succeed after enough steps.
+- An allocation gets the smallest class that holds it. If there's one and it isn't at its cap, the allocation is refused exactly when it would leave a spare count below zero. So is a reserve, whatever the cap. Each gives the right reason, which is `:pages_draining` exactly when the same call would succeed after enough steps.
 - With no reserves, that's exactly when the heap has its limit of objects, or when the class is full and no page is free.
 - A `free`, `bytes` or `write` is refused exactly when its handle refers to nothing, or the write doesn't fit its object.
 - A call that's refused changes nothing.
 
 **Panics and work**
-- None of the calls in the table panics, whatever handle, offset or count it's given. There are three exceptions. A call that names a class needs one that's in the layout. `allocate` takes a `Size`, so passing an Int that's negative or over 2^56 panics in the caller: use `Size.of` on a number from outside. So does passing a negative Int to `set_reserve`, which takes any other. And `allocate` or `free` panics if a 64-bit counter runs out, which takes about 2^62 objects in one record, or 2^63 moves in one class.
-- `allocate`, `free`, `step`, `bytes`, `write` and `set_reserve` always end, and never allocate from the system.
+- None of the calls in the table panics, whatever handle, offset or count it's given. There are three exceptions. A call that names a class needs one that's in the layout. `allocate` takes a `Size`, so passing an Int that's negative or over 2^56 panics in the caller: use `Size.of` on a number from outside. So does passing a negative Int to `set_reserve` or `set_cap`, which take any other. And `allocate` or `free` panics if a 64-bit counter runs out, which takes about 2^62 objects in one record, or 2^63 moves in one class.
+- `allocate`, `free`, `step`, `bytes`, `write`, `set_reserve` and `set_cap` always end, and never allocate from the system.
 - A `free` or a `step` makes at most one copy, of at most a slice, and a `write` stores your bytes at most twice. That counts the calls of `Memory.copy_part` and `Memory.store`. That no other code copies is only tested.
 
 The proofs stop at startup: `Layout.new` and `Heap.new` are proved to give a valid layout and an empty heap if they return, but panic if the machine hasn't the memory. `page_budget` and `pages_to_reserve` panic if their total overflows an Int, which takes counts far beyond any heap's. Nothing stops a handle from another heap, or a made-up one, from matching a live object.
@@ -124,7 +160,7 @@ The proofs stop at startup: `Layout.new` and `Heap.new` are proved to give a val
 The proofs are in layers. src/links.stet, src/pool.stet and src/memory.stet each keep their own rules. src/proofs/sound.stet says what holds between any two of the heap's helpers, and src/proofs/balanced.stet what also holds between calls. The `ProofOnly` fields that they use are never worked out, and none is kept for each object or page. A program that imports the package proves some of its claims again when it's released, which adds about half a minute the first time.
 
 ## What's only tested
-- **The ceiling on work,** beyond the limits on copying. tests/no_loops.tests reads the source, and fails if a call on a heap can reach a loop, or a call of std that isn't on its short list. It can't see an operator that loops, such as `==` on two lists. test/ceiling.stet times the same calls in a tiny heap and in six huge ones, one of them with 8,000 reserves, and fails if they take a hundred times as long.
+- **The ceiling on work,** beyond the limits on copying. tests/no_loops.tests reads the source, and fails if a call on a heap can reach a loop, or a call of std that isn't on its short list. It can't see an operator that loops, such as `==` on two lists. test/ceiling.stet times the same calls in a tiny heap and in six huge ones, one of them with 8,000 reserves and caps, and fails if they take a hundred times as long.
 - **That all memory is touched at startup.** On Linux, test/touched.sh fills and empties heaps of 101 layouts, and fails if a call takes a page fault. Memory isn't locked, so a system with swap can still take it back.
 - **The heap's choices:** which object moves, which page a new object gets, that moves finish oldest first, and that a free copies a whole first slice. tests/ compares the heap's counts, refusals and bytes with those of a slow heap that makes the same choices.
 
