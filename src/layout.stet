@@ -82,9 +82,7 @@ pub fn Layout.new(page_size: ByteSize, classes: [SizeClass]) -> Layout fails Lay
     granule_bits = min(granule_bits, u32(class.size).trailing_zeros())
   }
 
-  prove every class in classes { class.size % (1 << granule_bits) == 0 } by {
-    trailing_zeros_divide(u32(class.size), granule_bits)
-  }
+  prove every class in classes { class.size % (1 << granule_bits) == 0 }
 
   // The first class's entries are zeros, which `grow_to` may leave unmapped.
   var class_by_granules = touched_list((classes[0].size >> granule_bits) + 1, u32(0))
@@ -245,10 +243,4 @@ pub proof fn Layout.larger_is_fewer(self, smaller: Size, larger: Size) {
   require smaller <= larger < @classes.size
 
   claim @objects_per_page(larger) <= @objects_per_page(smaller)
-}
-
-proof fn trailing_zeros_divide(size: u32, bits: Int) {
-  require 0 <= bits < 32 and bits <= size.trailing_zeros()
-
-  claim size % (1 << bits) == 0
 }

@@ -159,7 +159,6 @@ pub fn Memory.store(edit self, slot: Address, offset: Int, bytes: [u8]) {
   proof @describe(slot)
   @bytes[slot + offset..slot + offset + bytes.size].copy_from(bytes)
   @contents = proof_only(@contents.with_item_at(slot, overwritten(@contents[slot], offset, bytes)))
-  prove is_same_outside(@bytes, old @bytes, slot, (old @contents)[slot].size)
 }
 
 // Copies part of one slot to the same part of another.
