@@ -136,7 +136,7 @@ These hold for any layout, any limits and any order of calls. The claims are in 
 - `pages_to_reserve` is the sum of ⌈r / p⌉ over the classes. That a new heap grants the reserves with that many pages, and not with fewer, is only tested.
 
 **Caps**
-- An allocation is refused as `:at_cap` exactly when its class is at its cap. None leaves its class with more objects than the larger of its cap and its reserve.
+- An allocation is refused as `:at_cap` exactly when its class has at least as many objects as its cap, and isn't short of its reserve. So no allocation takes a class past the larger of the two.
 - A new heap has no caps. Only `set_cap` changes one, and just the one that it names.
 - Setting a cap frees and moves no object, and changes no object's bytes, no class's usage and neither spare count. Nor does it change another class's room, or the answer to its next allocation.
 
@@ -145,17 +145,22 @@ These hold for any layout, any limits and any order of calls. The claims are in 
 - A `step` finishes the move at the front of the queue, or gets a whole slice further with it. A `write` never sets that move back.
 
 **Refusals**
-- An allocation gets the smallest class that holds it. If there's one and it isn't at its cap, the allocation is refused exactly when it would leave a spare count below zero. So is a reserve, whatever the cap. Each gives the right reason, which is `:pages_draining` exactly when the same call would succeed after enough steps.
-- With no reserves, that's exactly when the heap has its limit of objects, or when the class is full and no page is free.
+- An allocation gets the smallest class that holds it, and is `:too_large` if there's none.
+- If its class isn't at its cap, it's refused exactly when it would leave a spare count below zero. With no reserves, that's when the heap has its limit of objects, or when the class is full and no page is free.
+- A reserve is refused exactly when it would leave a spare count below zero, whatever the cap.
+- A refusal gives the first reason that fits. It's `:pages_draining` exactly when the same call would succeed after enough steps.
 - A `free`, `bytes` or `write` is refused exactly when its handle refers to nothing, or the write doesn't fit its object.
 - A call that's refused changes nothing.
 
 **Panics and work**
-- None of the calls in the table panics, whatever handle, offset or count it's given. There are three exceptions. A call that names a class needs one that's in the layout. `allocate` takes a `Size`, so passing an Int that's negative or over 2^56 panics in the caller: use `Size.of` on a number from outside. So does passing a negative Int to `set_reserve` or `set_cap`, which take any other. And `allocate` or `free` panics if a 64-bit counter runs out, which takes about 2^62 objects in one record, or 2^63 moves in one class.
+- None of the calls in the table panics, whatever handle, offset or count it's given, except in these cases:
+  - It names a class that isn't in the layout.
+  - A size, reserve or cap is negative, or a size is over 2^56. That panics in the caller, so check a number from outside first. `Size.of` gives `none` for a bad one, but don't pass that on to `set_cap`, where it takes the cap off.
+  - A 64-bit counter runs out in `allocate` or `free`. That takes about 2^62 allocations, or 2^63 moves in one class. Those figures come from reading the code, and aren't proved.
 - `allocate`, `free`, `step`, `bytes`, `write`, `set_reserve` and `set_cap` always end, and never allocate from the system.
 - A `free` or a `step` makes at most one copy, of at most a slice, and a `write` stores your bytes at most twice. That counts the calls of `Memory.copy_part` and `Memory.store`. That no other code copies is only tested.
 
-The proofs stop at startup: `Layout.new` and `Heap.new` are proved to give a valid layout and an empty heap if they return, but panic if the machine hasn't the memory. `page_budget` and `pages_to_reserve` panic if their total overflows an Int, which takes counts far beyond any heap's. Nothing stops a handle from another heap, or a made-up one, from matching a live object.
+The proofs stop at startup: `Layout.new` and `Heap.new` are proved to give a valid layout and an empty heap if they return, but panic if the machine hasn't the memory. `page_budget` and `pages_to_reserve` panic unless they're given one count for each class, or if their total overflows an Int, which takes counts far beyond any heap's. Nothing stops a handle from another heap, or a made-up one, from matching a live object.
 
 The proofs are in layers. src/links.stet, src/pool.stet and src/memory.stet each keep their own rules. src/proofs/sound.stet says what holds between any two of the heap's helpers, and src/proofs/balanced.stet what also holds between calls. The `ProofOnly` fields that they use are never worked out, and none is kept for each object or page. A program that imports the package proves some of its claims again when it's released, which adds about half a minute the first time.
 
