@@ -1,0 +1,62 @@
+#!/bin/sh
+# Checks that a user's mistakes don't compile. A .tests file can't show that, so this writes small
+# programs in a project that adds the package.
+set -e
+
+package=$(pwd)
+folder=$(mktemp -d)
+trap 'rm -r "$folder"' EXIT
+cp package.stet "$folder"
+cd "$folder"
+stet add "$package" local/compactfit > /dev/null
+
+# Checks a program whose main makes a heap, and then has these lines.
+compiles() {
+  cat > main.stet <<END
+import local/compactfit { Cap, Handle, Heap, Layout, Limits, SizeClass }
+
+type Controller { heap: Heap }
+
+fn new_heap() -> Heap {
+  layout = Layout.new(64, [SizeClass { size: 16 }, SizeClass { size: 32 }])
+  Heap.new(layout, Limits { pages: 4, objects: 100, slice_size: 16 })
+}
+
+fn main() {
+  var heap = new_heap()
+$(printf '  %s\n' "$@")
+}
+END
+  stet check main.stet > report 2>&1
+}
+
+status=0
+
+# refused ERROR MISTAKE LINE...: the lines compile, but not with the mistake after them.
+refused() {
+  error=$1 mistake=$2
+  shift 2
+  if ! compiles "$@"; then
+    echo "the lines before this should compile: $mistake"
+  elif compiles "$@" "$mistake"; then
+    echo "this shouldn't compile: $mistake"
+  elif ! grep -q "error: $error:" report; then
+    echo "this should be refused as $error: $mistake"
+  else
+    return 0
+  fi
+
+  cat report
+  status=1
+}
+
+# A heap can't be used under two names.
+refused use-after-move '_ = heap.allocate(4)' \
+  'var controller = Controller { heap }' \
+  'mine = controller.heap.allocate(4)' \
+  'controller.heap.write(mine, 0, "mine")' \
+  'Console.print(controller.heap.bytes(mine).utf8_lossy())'
+refused borrow-conflict '_ = saved.has(handle)' \
+  'handle = heap.allocate(4)' 'saved = heap' 'heap.free(handle)'
+
+exit $status
