@@ -8,7 +8,7 @@ folder=$(mktemp -d)
 trap 'rm -r "$folder"' EXIT
 cp package.stet "$folder"
 cd "$folder"
-stet add "$package" local/compactfit > /dev/null
+stet add "$package" local/compactfit > report 2>&1 || { cat report; exit 1; }
 
 # Checks a program whose main makes a heap, and then has these lines.
 compiles() {
@@ -21,6 +21,8 @@ fn new_heap() -> Heap {
   layout = Layout.new(64, [SizeClass { size: 16 }, SizeClass { size: 32 }])
   Heap.new(layout, Limits { pages: 4, objects: 100, slice_size: 16 })
 }
+
+fn duplicate<T: Copy>(value: T) -> T { value }
 
 fn main() {
   var heap = new_heap()
@@ -37,15 +39,16 @@ refused() {
   error=$1 mistake=$2
   shift 2
   if ! compiles "$@"; then
-    echo "the lines before this should compile: $mistake"
+    echo "this should compile:"
   elif compiles "$@" "$mistake"; then
-    echo "this shouldn't compile: $mistake"
+    echo "this shouldn't compile:"
   elif ! grep -q "error: $error:" report; then
-    echo "this should be refused as $error: $mistake"
+    echo "this should be refused as $error:"
   else
     return 0
   fi
 
+  sed -n '/^fn main/,$p' main.stet
   cat report
   status=1
 }
@@ -58,5 +61,12 @@ refused use-after-move '_ = heap.allocate(4)' \
   'Console.print(controller.heap.bytes(mine).utf8_lossy())'
 refused borrow-conflict '_ = saved.has(handle)' \
   'handle = heap.allocate(4)' 'saved = heap' 'heap.free(handle)'
+
+# Every copy, whether it's written out, automatic or made by a library, needs the trait Copy. So a
+# heap mustn't have that, and nor must what holds one, while layouts and handles do.
+for holder in 'heap' 'Controller { heap }' '[heap]' '(heap, 1)' 'Box.of(heap)'; do
+  refused unmet-trait '_ = duplicate(holder)' \
+    '_ = duplicate(heap.allocate(4))' '_ = duplicate(heap.layout)' "holder = $holder"
+done
 
 exit $status
