@@ -43,6 +43,8 @@ demo/main.stet is a longer program, which spreads its steps over a controller's 
 
 None of these has a loop or asks the system for memory. `Layout.new` and `Heap.new` take and touch all of it, so call those at startup. A handle belongs to the heap that it came from, and `handle.to_bytes()` and `Handle.from_bytes` let you store one inside an object, in exactly 12 bytes.
 
+**A heap can't be copied,** and nor can a record that holds one, so a program that uses a heap after moving it doesn't compile. You can move it, keep it in a record, return it, lend it with `edit`, and share it among cores through a `locked port`, as test/cores.stet does. Layouts and handles can be copied. Stet makes one exception, for a test that writes `copy heap`.
+
 ## How much memory it takes
 Take a class with n objects, p slots to a page and tolerance k, and let j be the smaller of k and n.
 - **With no move pending,** it uses at most j + ⌊(n − j) / p⌋ pages. That's `layout.max_pages(class, n)`, and `layout.page_budget(counts)` adds it up over the classes. With the default tolerance of one, it uses exactly ⌈n / p⌉.
@@ -168,6 +170,7 @@ The proofs are in layers. src/links.stet, src/pool.stet and src/memory.stet each
 - **The ceiling on work,** beyond the limits on copying. tests/no_loops.tests reads the source, and fails if a call on a heap can reach a loop, or a call of std that isn't on its short list. It can't see an operator that loops, such as `==` on two lists. test/ceiling.stet times the same calls in a tiny heap and in six huge ones, one of them with 8,000 reserves and caps, and fails if they take a hundred times as long.
 - **That all memory is touched at startup.** On Linux, test/touched.sh fills and empties heaps of 101 layouts, and fails if a call takes a page fault. Memory isn't locked, so a system with swap can still take it back.
 - **The heap's choices:** which object moves, which page a new object gets, that moves finish oldest first, and that a free copies a whole first slice. tests/ compares the heap's counts, refusals and bytes with those of a slow heap that makes the same choices.
+- **What doesn't compile.** The compiler refuses a copy of a heap, which is a `unique type`. test/misuse.sh tries that from a project that adds the package.
 
 tests/ also checks the proved rules against a plain model after every call, and test/soak.stet runs 300,000 objects in exactly their budget of pages.
 

@@ -33,6 +33,16 @@ test "an object has exactly the size that was asked for, and holds what's writte
   expect heap.bytes(empty).is_empty()
 }
 
+type Controller { heap: Heap }
+
+test "a heap can be returned from a function, kept in a record and used there" {
+  var heap = small_heap(pages: 4, slice_size: 16)
+  var controller = Controller { heap }
+  handle = controller.heap.allocate(4)
+  controller.heap.write(handle, 0, "mine")
+  expect controller.heap.bytes(handle) == "mine".bytes
+}
+
 test "a write can't leave its object, even where its slot has room" {
   var heap = small_heap()
   handle = heap.allocate(5)

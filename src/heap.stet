@@ -89,7 +89,13 @@ pub data Usage {
   moves_begun: Int,
 }
 
-pub type Heap { pub readonly layout: Layout, pub readonly slice_size: SliceSize, state: State }
+// A heap is unique because a copy would take all of its memory again, and would give out and accept
+// the same handles.
+pub unique type Heap {
+  pub readonly layout: Layout,
+  pub readonly slice_size: SliceSize,
+  state: State,
+}
   claim @state.is_balanced()
   claim identical(@state.layout, @layout) and @state.slice_size == @slice_size
   claim every pub method {

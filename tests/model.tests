@@ -223,7 +223,7 @@ fn Trial.check_rules(self) {
     expect usage.pages <= @peak_counts[class].ceil_div(per_page(class))
     expect @heap.reserve_of(class) == @reserves[class]
     expect @heap.cap_of(class) == @caps[class]
-    expect @heap.room(class) == allocations_in_a_row(@heap, class)
+    expect @heap.room(class) == allocations_in_a_row(copy @heap, class)
     expect usage.objects + @heap.room(class) >= @reserves[class]
     pages += usage.pages
   }
