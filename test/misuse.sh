@@ -69,4 +69,12 @@ for holder in 'heap' 'Controller { heap }' '[heap]' '(heap, 1)' 'Box.of(heap)'; 
     '_ = duplicate(heap.allocate(4))' '_ = duplicate(heap.layout)' "holder = $holder"
 done
 
+# A cap is a count, and not something that may be missing.
+for cap in 'Cap.of(number)' 'Size.of(number)' 'heap.cap_of(1)' 'none'; do
+  refused type-mismatch "heap.set_cap(0, $cap)" \
+    'heap.set_cap(0, 3)' \
+    'number = Env.args().size - 1' \
+    'if Cap.of(number) is some(cap) { heap.set_cap(0, cap) }'
+done
+
 exit $status
