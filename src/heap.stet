@@ -117,6 +117,12 @@ pub unique type Heap {
   claim every pub method except [set_cap] {
     every class in 0..@layout.classes.size { @cap_of(class) == (old self).cap_of(class) }
   }
+  // A cap never comes off as the side effect of a call that's for something else.
+  claim every pub method {
+    every class in 0..@layout.classes.size {
+      if (old self).cap_of(class) is not none { @cap_of(class) is not none }
+    }
+  }
   // A freed handle never refers to anything again.
   claim every pub method {
     every handle: Handle {
