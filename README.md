@@ -37,7 +37,7 @@ demo/main.stet is a longer program, which spreads its steps over a controller's 
 | `write(handle, offset, bytes)` | Overwrites part of an object. | Your bytes, twice during a move |
 | `has(handle)`, `usage(class)`, `free_pages()` | Say what the heap holds. A class is named by its position in the layout. | Nothing |
 | `set_reserve(class, count)`, `reserve_of(class)` | Set and read how many objects a class is sure to have room for. | Nothing |
-| `set_cap(class, count)`, `cap_of(class)` | Set and read the count of objects at which a class's allocations are refused. `none` means no cap. | Nothing |
+| `set_cap(class, count)`, `remove_cap(class)`, `cap_of(class)` | Set, take off and read the count of objects at which a class's allocations are refused. `cap_of` gives `none` for no cap. | Nothing |
 | `spare_pages()`, `spare_objects()` | Say what's neither in use nor reserved. | Nothing |
 | `room(class)` | Says exactly how many allocations in a class would now succeed in a row. | Nothing |
 
@@ -102,9 +102,11 @@ fn main() {
 }
 ```
 
-A class starts with no cap, and `set_cap(class, none)` takes one off. You can set any count at any time. A cap ties up no room, and frees and moves nothing, so a class that's over its new cap keeps its objects, and can allocate again once it has fewer than the cap.
+A class starts with no cap. You can set any count at any time, and `remove_cap(class)` takes the cap off, if there is one. A cap ties up no room, and frees and moves nothing, so a class that's over its new cap keeps its objects, and can allocate again once it has fewer than the cap.
 
 **A cap doesn't cut into a reserve.** A class is *at its cap* when it has at least as many objects as its cap, and isn't short of its reserve. So to stop a class altogether, set both to zero.
+
+Check a number from outside first, as in `cap = Cap.of(number) else fail …`. `set_cap` takes only a count, so passing it the result of `Cap.of` without looking doesn't compile.
 
 ## Refusals
 An allocation or a reserve is refused if it would take either spare count below zero, and an allocation has two more reasons. Both fail with an `AllocateError`, which is the first of these that fits:
@@ -139,8 +141,8 @@ These hold for any layout, any limits and any order of calls. The claims are in 
 
 **Caps**
 - An allocation is refused as `:at_cap` exactly when its class has at least as many objects as its cap, and isn't short of its reserve. So no allocation takes a class past the larger of the two.
-- A new heap has no caps. Only `set_cap` changes one, and just the one that it names.
-- Setting a cap frees and moves no object, and changes no object's bytes, no class's usage and neither spare count. Nor does it change another class's room, or the answer to its next allocation.
+- A new heap has no caps. Only `set_cap` and `remove_cap` change one, and just the one that they name. Only `remove_cap` takes one off, and it changes nothing if there's none.
+- Setting a cap or taking it off is never refused. It frees and moves no object, and changes no object's bytes, no class's usage and neither spare count. Nor does it change another class's room, or the answer to its next allocation.
 
 **Moves**
 - A `free` begins a move exactly when its hole would give its class one more partly used page than it tolerates, and sends at most one object to a new place. No other call adds a pending move, and an `allocate` only changes where an object is going when it calls one off.
@@ -157,9 +159,9 @@ These hold for any layout, any limits and any order of calls. The claims are in 
 **Panics and work**
 - None of the calls in the table panics, whatever handle, offset or count it's given, except in these cases:
   - It names a class that isn't in the layout.
-  - A size, reserve or cap is negative, or a size is over 2^56. That panics in the caller, so check a number from outside first. `Size.of` gives `none` for a bad one, but don't pass that on to `set_cap`, where it takes the cap off.
+  - A size, reserve or cap is negative, or a size is over 2^56. That panics in the caller, so check a number from outside first. `Size.of`, `Reserve.of` and `Cap.of` give `none` for a bad one.
   - A 64-bit counter runs out in `allocate` or `free`. That takes about 2^62 allocations, or 2^63 moves in one class. Those figures come from reading the code, and aren't proved.
-- `allocate`, `free`, `step`, `bytes`, `write`, `set_reserve` and `set_cap` always end, and never allocate from the system.
+- `allocate`, `free`, `step`, `bytes`, `write`, `set_reserve`, `set_cap` and `remove_cap` always end, and never allocate from the system.
 - A `free` or a `step` makes at most one copy, of at most a slice, and a `write` stores your bytes at most twice. That counts the calls of `Memory.copy_part` and `Memory.store`. That no other code copies is only tested.
 
 The proofs stop at startup: `Layout.new` and `Heap.new` are proved to give a valid layout and an empty heap if they return, but panic if the machine hasn't the memory. `page_budget` and `pages_to_reserve` panic unless they're given one count for each class, or if their total overflows an Int, which takes counts far beyond any heap's. Nothing stops a handle from another heap, or a made-up one, from matching a live object.
@@ -170,7 +172,7 @@ The proofs are in layers. src/links.stet, src/pool.stet and src/memory.stet each
 - **The ceiling on work,** beyond the limits on copying. tests/no_loops.tests reads the source, and fails if a call on a heap can reach a loop, or a call of std that isn't on its short list. It can't see an operator that loops, such as `==` on two lists. test/ceiling.stet times the same calls in a tiny heap and in six huge ones, one of them with 8,000 reserves and caps, and fails if they take a hundred times as long.
 - **That all memory is touched at startup.** On Linux, test/touched.sh fills and empties heaps of 101 layouts, and fails if a call takes a page fault. Memory isn't locked, so a system with swap can still take it back.
 - **The heap's choices:** which object moves, which page a new object gets, that moves finish oldest first, and that a free copies a whole first slice. tests/ compares the heap's counts, refusals and bytes with those of a slow heap that makes the same choices.
-- **What doesn't compile.** The compiler refuses a copy of a heap, which is a `unique type`. test/misuse.sh tries that from a project that adds the package.
+- **What doesn't compile.** The compiler refuses a copy of a heap, which is a `unique type`, and a cap that may be missing. test/misuse.sh tries both from a project that adds the package.
 
 tests/ also checks the proved rules against a plain model after every call, and test/soak.stet runs 300,000 objects in exactly their budget of pages.
 

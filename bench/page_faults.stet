@@ -75,7 +75,7 @@ fn use_all_of(edit heap: Heap, edit handles: [Handle?]) {
     }
 
     heap.set_reserve(class, 0)
-    heap.set_cap(class, none)
+    heap.remove_cap(class)
   }
 }
 

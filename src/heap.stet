@@ -114,11 +114,11 @@ pub unique type Heap {
   claim every pub method except [set_reserve] {
     every class in 0..@layout.classes.size { @reserve_of(class) == (old self).reserve_of(class) }
   }
-  claim every pub method except [set_cap] {
+  claim every pub method except [set_cap, remove_cap] {
     every class in 0..@layout.classes.size { @cap_of(class) == (old self).cap_of(class) }
   }
   // A cap never comes off as the side effect of a call that's for something else.
-  claim every pub method {
+  claim every pub method except [remove_cap] {
     every class in 0..@layout.classes.size {
       if (old self).cap_of(class) is not none { @cap_of(class) is not none }
     }
@@ -424,36 +424,30 @@ pub fn Heap.reserve_of(self, class: Size) -> Size {
   @state.classes[class].reserve
 }
 
-// Refuses a class's allocations while it has this many objects or more, or with none, takes its cap
-// off. The class keeps the objects that it has, and can still fill a reserve that's above its cap.
-pub fn Heap.set_cap(edit self, class: Size, count: Cap?) {
+// Refuses a class's allocations while it has this many objects or more. The class keeps the objects
+// that it has, and can still fill a reserve that's above its cap.
+pub fn Heap.set_cap(edit self, class: Size, count: Cap) {
   require class < @layout.classes.size
 
   claim never panics
   claim terminates
   claim never allocates
-  claim every other in 0..@layout.classes.size {
-    @cap_of(other) == if other == class { count } else { (old self).cap_of(other) }
-  }
-
-  // It costs no object and no byte, and leaves the moves as they were.
-  claim every handle: Handle { @contents(handle) == (old self).contents(handle) }
-  claim every handle: Handle { not @has_moved(old self, handle) }
-  claim every other in 0..@layout.classes.size { @usage(other) == (old self).usage(other) }
-  claim @pending_moves() == (old self).pending_moves()
-    and @bytes_left_in_oldest_move() == (old self).bytes_left_in_oldest_move()
-
-  // It ties up no room, and limits no other class.
-  claim @free_pages() == (old self).free_pages()
-  claim @spare_pages() == (old self).spare_pages()
-  claim @spare_objects() == (old self).spare_objects()
-  claim every other in 0..@layout.classes.size {
-    if other != class {
-      @room(other) == (old self).room(other) and @refusal(other) == (old self).refusal(other)
-    }
-  }
+  claim @cap_of(class) == count and @keeps_all_but_cap(old self, class)
 
   @state.set_cap(class, count)
+}
+
+// Takes a class's cap off, if it has one.
+pub fn Heap.remove_cap(edit self, class: Size) {
+  require class < @layout.classes.size
+
+  claim never panics
+  claim terminates
+  claim never allocates
+  claim @cap_of(class) is none and @keeps_all_but_cap(old self, class)
+  claim if (old self).cap_of(class) is none { identical(self, old self) }
+
+  @state.set_cap(class, none)
 }
 
 pub fn Heap.cap_of(self, class: Size) -> Cap? {

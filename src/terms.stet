@@ -25,6 +25,27 @@ pub spec fn Heap.keeps_others(self, was: Heap, handle: Handle) -> Bool {
   every other: Handle { other == handle or @contents(other) == was.contents(other) }
 }
 
+// Nothing has changed but one class's cap, and so perhaps its own room and refusals.
+pub spec fn Heap.keeps_all_but_cap(self, was: Heap, class: Size) -> Bool {
+  identical(@layout, was.layout)
+    // No object or byte is lost, and the moves are as they were.
+    and (every handle: Handle { @contents(handle) == was.contents(handle) })
+    and (every handle: Handle { not @has_moved(was, handle) })
+    and (every other in 0..@layout.classes.size { @usage(other) == was.usage(other) })
+    and @pending_moves() == was.pending_moves()
+    and @bytes_left_in_oldest_move() == was.bytes_left_in_oldest_move()
+    // No room is tied up, and no other class is limited.
+    and @free_pages() == was.free_pages()
+    and @spare_pages() == was.spare_pages()
+    and @spare_objects() == was.spare_objects()
+    and every other in 0..@layout.classes.size {
+      other == class
+        or (@cap_of(other) == was.cap_of(other)
+          and @room(other) == was.room(other)
+          and @refusal(other) == was.refusal(other))
+    }
+}
+
 // Why an object of this class can't be allocated now, if it can't.
 pub spec fn Heap.refusal(self, class: Size) -> AllocateError? {
   require class < @layout.classes.size

@@ -116,7 +116,7 @@ fn Load.time_caps(edit self) -> Duration {
   start = Clock.monotonic()
   for _ in 0..16 * batch_size {
     @allocate_over_cap()
-    @heap.set_cap(@class, none)
+    @heap.remove_cap(@class)
   }
 
   Clock.monotonic() - start

@@ -55,7 +55,7 @@ test "a cap can be zero, taken off, or more than any heap could hold" {
   expect heap.allocate(33) fails :too_large
   expect allocate(edit heap, small) succeeds
 
-  heap.set_cap(large, none)
+  heap.remove_cap(large)
   expect heap.cap_of(large) is none
   expect allocate(edit heap, large) succeeds
 
@@ -102,6 +102,50 @@ test "a class can fill a reserve that's above its cap, whichever was set first" 
   expect allocate(edit heap, small) fails :at_cap
   heap.free(handles[2])
   expect allocate(edit heap, small) succeeds
+}
+
+test "a cap stays on until it's taken off, which can be done twice" {
+  var heap = new_heap(pages: 4)
+  heap.set_cap(small, 3)
+  expect allocate(edit heap, small, 3) succeeds
+  expect allocate(edit heap, small) fails :at_cap
+
+  heap.remove_cap(small)
+  before = copy heap
+  heap.remove_cap(small)
+  expect heap.cap_of(small) is none and are_same(heap, before)
+  expect allocate(edit heap, small, 13) succeeds
+  expect allocate(edit heap, small) fails :out_of_pages
+}
+
+test "taking a cap off leaves the class its reserve" {
+  var heap = new_heap(pages: 4)
+  is_cap_first = each(false, true)
+  if is_cap_first { heap.set_cap(small, 0) }
+  heap.set_reserve(small, 5)
+  if not is_cap_first { heap.set_cap(small, 0) }
+  expect allocate(edit heap, small, 5) succeeds
+  expect allocate(edit heap, small) fails :at_cap
+
+  heap.remove_cap(small)
+  expect heap.reserve_of(small) == 5
+  expect allocate(edit heap, small, 11) succeeds
+  expect allocate(edit heap, small) fails :out_of_pages
+}
+
+test "taking a cap off during a move only gives its class room" {
+  var heap = new_heap(pages: 4)
+  handles = allocate(edit heap, large, 3)
+  heap.write(handles[2], 0, "still here")
+  heap.set_cap(large, 2)
+  heap.free(handles[0])
+  expect heap.pending_moves() == 1 and heap.spare_pages() == 2 and heap.spare_objects() == 98
+  expect heap.room(large) == 0
+
+  heap.remove_cap(large)
+  expect heap.pending_moves() == 1 and heap.spare_pages() == 2 and heap.spare_objects() == 98
+  expect heap.room(large) == 6
+  expect heap.bytes(handles[2]).starts_with("still here")
 }
 
 test "a burst of messages stops at its cap, and leaves spare room for frames" {

@@ -145,7 +145,7 @@ fn Trial.set_reserve(edit self, class: ClassIndex, count: Count) {
 
 fn Trial.set_cap(edit self, class: ClassIndex, count: Count?) {
   before = copy self
-  @heap.set_cap(class, count)
+  if count is some(cap) { @heap.set_cap(class, cap) } else { @heap.remove_cap(class) }
   @caps[class] = count
 
   @expect_same_objects(before)

@@ -118,7 +118,9 @@ pub fn PlainHeap.set_reserve(edit self, class: Size, count: Size) fails Allocate
 
 pub fn PlainHeap.reserve_of(self, class: Size) -> Int { @classes[class].reserve }
 
-pub fn PlainHeap.set_cap(edit self, class: Size, count: Int?) { @classes[class].cap = count }
+pub fn PlainHeap.set_cap(edit self, class: Size, count: Int) { @classes[class].cap = count }
+
+pub fn PlainHeap.remove_cap(edit self, class: Size) { @classes[class].cap = none }
 
 pub fn PlainHeap.cap_of(self, class: Size) -> Int? { @classes[class].cap }
 

@@ -106,8 +106,13 @@ fn Twins.cap_any(edit self) {
     else => none
   }
 
-  @heap.set_cap(class, count)
-  @plain.set_cap(class, count)
+  if count is some(cap) {
+    @heap.set_cap(class, cap)
+    @plain.set_cap(class, cap)
+  } else {
+    @heap.remove_cap(class)
+    @plain.remove_cap(class)
+  }
 }
 
 fn refusal<E>(call: fn() fails E) -> E? {
