@@ -1,7 +1,7 @@
 # Notes
 
 ## Open questions
-- **Should a cap that's below its class's reserve cut into the reserve?** The ticket for caps refuses every allocation at the cap, but doesn't name rule 9, which promises those below the reserve. Here the reserve wins: with a reserve of 5 and a cap of 3, five allocations succeed and the sixth is at its cap. Both can be set in either order, and read back as they were set. The alternatives are to let the cap win, which weakens rule 9, or to refuse whichever is set second.
+None.
 
 ## Rules that must always hold
 1. My object holds what I last wrote to it, before, during and after a move, whatever happens to other objects.
@@ -29,7 +29,8 @@
 - A handle's 12 bytes mean something only to the heap that it came from. They don't say which of two objects is older.
 - An allocation is refused as `:too_large` first, and as `:at_cap` next. Then it, or a reserve, is refused as `:too_many_objects`, then as `:pages_draining` if steps alone would let the same call succeed, and last as `:out_of_pages`.
 - A reserve starts at zero, can be set at any time, and isn't a cap. Setting one moves no object, and changes no class's usage or the count of free pages.
-- A class starts with no cap. One can be set or taken off at any time, and is never refused: it may be zero, less than the class has, or more than the heap could hold. Setting one frees and moves nothing, and changes no class's usage and neither spare count.
+- A class starts with no cap. One can be set or taken off at any time, and is never refused: it may be zero, less than the class has, or more than the heap could hold. Setting one or taking it off frees and moves nothing, and changes no class's usage and neither spare count.
+- A cap that's below its class's reserve doesn't cut into the reserve: with a reserve of 5 and a cap of 3, five allocations succeed and the sixth is at its cap. Both can be set in either order, and read back as they were set.
 - A negative number isn't a count, for a reserve or a cap. It panics in the caller, as a negative size does.
 - A pending move can end without a step: when its object is freed, or when an allocation takes the hole in its place. A later free can also send the object to another hole, which starts its move again at the back of the queue.
 - A free is never refused for a pending move, so several can be pending at once. A page whose objects are all on their way out is *draining*. It isn't counted as partly used, and it stays with its class until those moves end.
