@@ -19,6 +19,7 @@ pub type SliceSize = heap.SliceSize
 pub type Reserve = heap.Reserve
 pub type Cap = heap.Cap
 pub type Handle = heap.Handle
+pub type HandleError = heap.HandleError
 pub type Usage = heap.Usage
 pub type AllocateError = heap.AllocateError
 pub type AccessError = heap.AccessError

@@ -46,13 +46,22 @@ pub fn Handle.to_bytes(self) -> [u8; 12] {
 }
 
 // Returns none for twelve zeros, which can stand for a missing link.
-pub fn Handle.from_bytes(bytes: [u8]) -> Handle? {
+pub fn Handle.from_bytes(bytes: [u8]) -> Handle? fails HandleError {
   require bytes.size == 12
 
   claim never panics
 
   serial = bytes.load_le64(4)
   if serial == 0 { none } else { Handle { index: bytes.load_le32(0), serial: Serial(serial) } }
+}
+
+// Why some bytes couldn't be read as a handle.
+pub table HandleError | reason: Str {
+  wrong_length        | "a handle has exactly 12 bytes"
+}
+
+pub HandleError is Shown {
+  fn text(self) -> Text { @reason }
 }
 
 // Why an allocation or a reserve was refused.
