@@ -21,3 +21,18 @@ test "only twelve zeros are a missing link" {
   expect Handle.from_bytes([u8(0); 12]) is none
   expect Handle.from_bytes(List.filled(each(11, 16), u8(0))) fails :wrong_length
 }
+
+// The zeros at the end take every case past twelve bytes, and often make those a missing link.
+test "any bytes read as a handle, a missing link or the error" (start: List<u8>) {
+  bytes = start + List.filled(13, u8(0))
+  for size in 0..=bytes.size {
+    part = bytes[..size]
+    if size != 12 {
+      expect Handle.from_bytes(part) fails :wrong_length
+    } else if part[4..].all(byte => byte == 0) {
+      expect Handle.from_bytes(part) is none
+    } else {
+      expect Handle.from_bytes(part) is some(handle) and handle.to_bytes()[..] == part
+    }
+  }
+}
