@@ -21,6 +21,7 @@ None.
 15. A cap ties up no room, and limits only its own class.
 16. A heap is never duplicated, so its memory is taken once, and a freed handle never works again. A program that would copy one doesn't compile.
 17. A cap only comes off when I ask for just that.
+18. No bytes that I read as a handle, of any length, make the program panic. Any length but 12 is refused with an error, and never looks like a missing link.
 
 ## Other rules
 - Classes are listed from smallest to largest. Class and page sizes are from 4 bytes to just under 4 GiB, and no object spans pages.

@@ -41,7 +41,7 @@ demo/main.stet is a longer program, which spreads its steps over a controller's 
 | `spare_pages()`, `spare_objects()` | Say what's neither in use nor reserved. | Nothing |
 | `room(class)` | Says exactly how many allocations in a class would now succeed in a row. | Nothing |
 
-None of these has a loop or asks the system for memory. `Layout.new` and `Heap.new` take and touch all of it, so call those at startup. A handle belongs to the heap that it came from, and `handle.to_bytes()` and `Handle.from_bytes` let you store one inside an object, in exactly 12 bytes.
+None of these has a loop or asks the system for memory. `Layout.new` and `Heap.new` take and touch all of it, so call those at startup. A handle belongs to the heap that it came from, and `handle.to_bytes()` and `Handle.from_bytes` let you store one inside an object, in exactly 12 bytes. Twelve zeros read as `none`, which can stand for a missing link. Any other length fails with `:wrong_length`, a `HandleError`, so pass just the link's own bytes, as in `Handle.from_bytes(heap.bytes(node)[4..16])`.
 
 **A heap can't be copied,** and nor can a record that holds one, so a program that uses a heap after moving it doesn't compile. You can move it, keep it in a record, return it, lend it with `edit`, and share it among cores through a `locked port`, as test/cores.stet does. Layouts and handles can be copied. Stet makes one exception, for a test that writes `copy heap`.
 
@@ -161,10 +161,11 @@ These hold for any layout, any limits and any order of calls. The claims are in 
   - It names a class that isn't in the layout.
   - A size, reserve or cap is negative, or a size is over 2^56. That panics in the caller, so check a number from outside first. `Size.of`, `Reserve.of` and `Cap.of` give `none` for a bad one.
   - A 64-bit counter runs out in `allocate` or `free`. That takes about 2^62 allocations, or 2^63 moves in one class. Those figures come from reading the code, and aren't proved.
+- `Handle.from_bytes` never panics, whatever bytes it's given, and fails exactly when there aren't 12.
 - `allocate`, `free`, `step`, `bytes`, `write`, `set_reserve`, `set_cap` and `remove_cap` always end, and never allocate from the system.
 - A `free` or a `step` makes at most one copy, of at most a slice, and a `write` stores your bytes at most twice. That counts the calls of `Memory.copy_part` and `Memory.store`. That no other code copies is only tested.
 
-The proofs stop at startup: `Layout.new` and `Heap.new` are proved to give a valid layout and an empty heap if they return, but panic if the machine hasn't the memory. `page_budget` and `pages_to_reserve` panic unless they're given one count for each class, or if their total overflows an Int, which takes counts far beyond any heap's. Nothing stops a handle from another heap, or a made-up one, from matching a live object.
+The proofs stop at startup: `Layout.new` and `Heap.new` are proved to give a valid layout and an empty heap if they return, but panic if the machine hasn't the memory. A size, tolerance or limit that's outside its type's range panics in the caller, and so does asking a layout about a class that it doesn't have. `page_budget` and `pages_to_reserve` panic unless they're given one count for each class, or if their total overflows an Int, which takes counts far beyond any heap's. Nothing stops a handle from another heap, or a made-up one, from matching a live object.
 
 The proofs are in layers. src/links.stet, src/pool.stet and src/memory.stet each keep their own rules. src/proofs/sound.stet says what holds between any two of the heap's helpers, and src/proofs/balanced.stet what also holds between calls. The `ProofOnly` fields that they use are never worked out, and none is kept for each object or page. A program that imports the package proves some of its claims again when it's released, which adds about half a minute the first time.
 

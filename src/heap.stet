@@ -45,12 +45,13 @@ pub fn Handle.to_bytes(self) -> [u8; 12] {
   bytes
 }
 
-// Returns none for twelve zeros, which can stand for a missing link.
+// Returns none for twelve zeros, which can stand for a missing link. Any other length fails, so
+// that it can't be taken for one.
 pub fn Handle.from_bytes(bytes: [u8]) -> Handle? fails HandleError {
-  require bytes.size == 12
-
   claim never panics
+  claim fails == (bytes.size != 12)
 
+  if bytes.size != 12 { fail :wrong_length }
   serial = bytes.load_le64(4)
   if serial == 0 { none } else { Handle { index: bytes.load_le32(0), serial: Serial(serial) } }
 }
@@ -461,6 +462,8 @@ pub fn Heap.remove_cap(edit self, class: Size) {
 
 pub fn Heap.cap_of(self, class: Size) -> Cap? {
   require class < @layout.classes.size
+
+  claim never panics
 
   @state.classes[class].cap
 }
