@@ -1,8 +1,9 @@
-// Makes the heap with the number that it's given, and fails if the program's peak of memory isn't
-// what the README's figures give. slow/memory.sh runs it.
+// Makes one of the examples below, or draws a heap from any higher number that it's given. It fails
+// if the program's peak of memory isn't what the README's figures give. slow/memory.sh runs it.
 
 import compactfit { Heap, Layout, Limits, SizeClass }
 import io
+import random
 
 // The README leaves out what the program itself takes, and that the system may round each large
 // list up to 2 MiB.
@@ -22,6 +23,26 @@ const examples: [Shape] = [
   Shape { classes: 1_000_000, step: 4 },
 ]
 
+// Each order of magnitude is as likely, so that any one part of a heap can take most of its memory.
+fn any_shape(edit rng: random.Rng) -> Shape {
+  classes = any_up_to(edit rng, 2_000_000)
+  step = 3 + any_up_to(edit rng, 40_000_000 / classes)
+  Shape {
+    classes,
+    step,
+    limits: Limits {
+      pages: any_up_to(edit rng, min(200_000_000 / (classes * step), 4_000_000)),
+      objects: any_up_to(edit rng, 4_000_000),
+      slice_size: any_up_to(edit rng, 1 << 32),
+    },
+    uses_own_layout: rng.chance(0.5),
+  }
+}
+
+fn any_up_to(edit rng: random.Rng, most: Int) -> Int {
+  1 + rng.below(max(most >> rng.below(most.to_radix(2).size), 1))
+}
+
 fn Shape.page_size(self) -> Int { @classes * @step }
 
 // The least and the most that "How much memory it takes" gives.
@@ -34,6 +55,7 @@ fn Shape.figures(self) -> (Int, Int) {
   (least, least + if largest > slice_size { 48 * objects } else { 0 })
 }
 
+// Each branch makes its own heap, since what follows `Heap.new` decides whether it gets a copy.
 fn Shape.run(self) {
   classes = List.filled_by(@classes, class => SizeClass { size: (class + 1) * @step })
   layout = Layout.new(@page_size(), classes)
@@ -55,7 +77,8 @@ fn peak_bytes() -> Int {
 
 fn main() -> u8 {
   number = Env.args().first()?.to_int() else panic("the argument is a number")
-  shape = examples[number]
+  var rng = random.new(number)
+  shape = examples.get(number) else any_shape(edit rng)
   shape.run()
 
   (least, most) = shape.figures()

@@ -9,7 +9,7 @@ stet build bench/memory.stet -o "$folder/memory"
 
 # A process has only one peak, so each heap gets its own.
 status=0
-for number in $(seq 0 2); do
+for number in $(seq 0 300); do
   "$folder/memory" "$number" || status=1
 done
 
