@@ -10,7 +10,7 @@ import local/compactfit { Heap, Layout, Limits, SizeClass }
 fn main() {
   layout = Layout.new(4096, [SizeClass { size: 32, tolerance: 2 }, SizeClass { size: 2048 }])
   pages = layout.page_budget([500, 3])  // Enough for 500 small objects and 3 large ones.
-  var heap = Heap.new(layout, Limits { pages, objects: 503, slice_size: 256 })
+  var heap = Heap.new(take layout, Limits { pages, objects: 503, slice_size: 256 })
 
   first = heap.allocate(2000)
   _ = heap.allocate(2000)
@@ -51,7 +51,23 @@ Take a class with n objects, p slots to a page and tolerance k, and let j be the
 - **An object that's larger than `slice_size` moves in slices.** The free copies the first, and you call `step()` for each of the rest. Until then the move can hold one extra page, which is *draining* and isn't counted as partly used. If another class needs that page, its allocation fails with `:pages_draining`, and succeeds after enough steps, unless the page will go back to a reserve.
 - **Even if you never call `step()`,** a class uses at most ⌈m / p⌉ pages, where m is the most objects that it has had at once.
 
-Beside its pages, a heap keeps 24 bytes for each object that its limits allow, and 44 for each page. If a class is larger than a slice, add up to 48 for each object, and if one is 65,534 bytes or larger, add 4. The layout has a table of 4 bytes for each size up to the largest class, in steps of the largest power of two that divides every class's size. So a single odd size makes the table four times as large as the largest class.
+Beside its pages, a heap keeps:
+- **24 bytes for each object** that its limits allow. If a class is larger than a slice, add up to 48, and if one is 65,534 bytes or larger, add 4.
+- **44 bytes for each page.**
+- **96 bytes for each class,** of which 16 are in the layout. Your own list of classes takes 16 more for each, while you keep it.
+- **The layout's table,** which has 4 bytes for each size up to the largest class, in steps of the largest power of two that divides every class's size. So a single odd size makes the table four times as large as the largest class.
+
+**The table is held twice if you keep a layout of your own,** and so are the layout's 16 bytes for each class. Stet copies a layout without a warning in two places:
+- At `Heap.new`, if you use your layout afterward, or if it's a `const` or a parameter without `take`. To avoid that, write `Heap.new(take layout, limits)`, which makes each of those an error, and ask `heap.layout` from then on.
+- At `layout = heap.layout`, if you use that name after a call that changes the heap. That copy can come long after startup, so write `heap.layout.class_of(size)` in full each time.
+
+`stet check FILE FUNCTION --copies` shows both. With one object, and one page of the largest class's size:
+
+| Classes | Page | Table | For the classes | In all |
+|-|-:|-:|-:|-:|
+| One of 100,000,001 bytes | 100 MB | 400 MB | | 500 MB |
+| The same, with the table held twice | 100 MB | 800 MB | | 900 MB |
+| A million, of 4, 8, 12 and so on up to 4,000,000 bytes | 4 MB | 4 MB | 96 MB | 104 MB |
 
 ## Reserves
 A page budget only holds while every class keeps to its count. To protect a class from the others, give it a *reserve*. While it has fewer objects than that, its allocations succeed, even if you never call `step()`. Size the heap for the reserves, and add some spare room for the classes to share:
@@ -67,7 +83,7 @@ fn main() {
   reserves: [Size; 2] = [1000, 400]
   pages = layout.pages_to_reserve(reserves) + 16  // 232 for the reserves, and 16 spare.
   objects = reserves.sum() + 500  // Spare pages are no use without spare objects.
-  var heap = Heap.new(layout, Limits { pages, objects, slice_size: 256 })
+  var heap = Heap.new(take layout, Limits { pages, objects, slice_size: 256 })
   for class, count in reserves { heap.set_reserve(class, count) }
 
   while heap.room(messages) > 0 { _ = heap.allocate(100) }  // A burst takes all that it can.
@@ -90,7 +106,7 @@ const frames = 1
 
 fn main() {
   layout = Layout.new(4096, [SizeClass { size: 128 }, SizeClass { size: 2048 }])
-  var heap = Heap.new(layout, Limits { pages: 248, objects: 1900, slice_size: 256 })
+  var heap = Heap.new(take layout, Limits { pages: 248, objects: 1900, slice_size: 256 })
   heap.set_reserve(messages, 1000)
   heap.set_reserve(frames, 400)
   heap.set_cap(messages, 1200)
@@ -173,6 +189,7 @@ The proofs are in layers. src/links.stet, src/pool.stet and src/memory.stet each
 - **The ceiling on work,** beyond the limits on copying. tests/no_loops.tests reads the source, and fails if a call on a heap can reach a loop, or a call of std that isn't on its short list. It can't see an operator that loops, such as `==` on two lists. test/ceiling.stet times the same calls in a tiny heap and in six huge ones, one of them with 8,000 reserves and caps, and fails if they take a hundred times as long.
 - **That all memory is touched at startup.** On Linux, test/touched.sh fills and empties heaps of 101 layouts, and fails if a call takes a page fault. Memory isn't locked, so a system with swap can still take it back.
 - **The heap's choices:** which object moves, which page a new object gets, that moves finish oldest first, and that a free copies a whole first slice. tests/ compares the heap's counts, refusals and bytes with those of a slow heap that makes the same choices.
+- **The figures in bytes.** slow/memory.sh, which is run by hand, compares them with the peak memory of 301 programs on 64-bit Linux, to within 6 MiB.
 - **What doesn't compile.** The compiler refuses a copy of a heap, which is a `unique type`, and a cap that may be missing. test/misuse.sh tries both from a project that adds the package.
 
 tests/ also checks the proved rules against a plain model after every call, and test/soak.stet runs 300,000 objects in exactly their budget of pages.

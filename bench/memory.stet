@@ -50,8 +50,9 @@ fn Shape.figures(self) -> (Int, Int) {
   Limits { pages, objects, slice_size } = @limits
   largest = @page_size()
   table = 4 * (largest >> u64(@step).trailing_zeros())
+  layouts = (table + 16 * @classes) * if @uses_own_layout { 2 } else { 1 }
   per_object = 24 + if largest >= 65_534 { 4 } else { 0 }
-  least = pages * (@page_size() + 44) + objects * per_object + table
+  least = pages * (@page_size() + 44) + objects * per_object + 80 * @classes + layouts
   (least, least + if largest > slice_size { 48 * objects } else { 0 })
 }
 
