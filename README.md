@@ -132,6 +132,34 @@ An allocation or a reserve is refused if it would take either spare count below 
 4. `:pages_draining`, if the same call would succeed once steps had finished every pending move.
 5. `:out_of_pages`.
 
+## In a program that mustn't panic
+**A file that says `must not panic` can't be released if it calls `allocate`, `free`, `bytes`, `write` or `step`,** or `Heap.new`. Stet reports that each may panic. That line needs a proof of each guard inside this package, and doesn't accept the claims that `bytes`, `write` and `step` never panic.
+
+Write `must only panic explicitly` instead, which has your own code's guards proved. To cover the heap's calls too, put `claim never panics` on your functions that read, write or step:
+
+```stet
+must only panic explicitly
+
+import local/compactfit { Handle, Heap, Layout, Limits, SizeClass }
+
+fn tick(edit heap: Heap, status: Handle) {
+  claim never panics
+
+  if not heap.bytes(status).starts_with("ok") { heap.write(status, 0, "ok") }
+  heap.step()
+}
+
+fn main() {
+  layout = Layout.new(4096, [SizeClass { size: 32 }])
+  var heap = Heap.new(take layout, Limits { pages: 1, objects: 100, slice_size: 256 })
+  status = heap.allocate(2)
+  tick(edit heap, status)
+  heap.free(status)
+}
+```
+
+That claim can't be proved of a function that calls `allocate` or `free`, since those do panic if a 64-bit counter runs out. Leave it off there, and see "Panics and work" below for what they promise.
+
 ## What's proved
 These hold for any layout, any limits and any order of calls. The claims are in src/heap.stet, and the terms that they use are in src/terms.stet.
 
@@ -190,7 +218,7 @@ The proofs are in layers. src/links.stet, src/pool.stet and src/memory.stet each
 - **That all memory is touched at startup.** On Linux, test/touched.sh fills and empties heaps of 101 layouts, and fails if a call takes a page fault. Memory isn't locked, so a system with swap can still take it back.
 - **The heap's choices:** which object moves, which page a new object gets, that moves finish oldest first, and that a free copies a whole first slice. tests/ compares the heap's counts, refusals and bytes with those of a slow heap that makes the same choices.
 - **The figures in bytes.** slow/memory.sh, which is run by hand, compares them with the peak memory of 301 programs on 64-bit Linux, to within 6 MiB.
-- **What doesn't compile.** The compiler refuses a copy of a heap, which is a `unique type`, and a cap that may be missing. test/misuse.sh tries both from a project that adds the package.
+- **What doesn't compile.** The compiler refuses a copy of a heap, which is a `unique type`, and a cap that may be missing. test/misuse.sh tries both from a project that adds the package. slow/must_not_panic.sh proves the example under "In a program that mustn't panic" in one, and checks that `must not panic` is still rejected.
 
 tests/ also checks the proved rules against a plain model after every call, and test/soak.stet runs 300,000 objects in exactly their budget of pages.
 

@@ -1,6 +1,6 @@
 #!/bin/sh
 # Checks what the README tells a controller that mustn't panic, in a project that adds the package.
-# Run it from the project's top. It takes over a minute, since it proves the heap's claims again.
+# Run it from the project's top. Its first run takes over a minute, to prove the heap again.
 set -e
 
 package=$(pwd)
