@@ -57,7 +57,7 @@ Beside its pages, a heap keeps:
 - **96 bytes for each class,** of which 16 are in the layout. Your own list of classes takes 16 more for each, while you keep it.
 - **The layout's table,** which has 4 bytes for each size up to the largest class, in steps of the largest power of two that divides every class's size. So a single odd size makes the table four times as large as the largest class.
 
-**The table is held twice if you keep a layout of your own,** and so are the layout's 16 bytes for each class. Stet copies a layout without a warning in two places:
+**The table is held twice if you keep a layout of your own,** and so are the layout's 16 bytes for each class. Stet copies a layout without a warning, and these are the likely places:
 - At `Heap.new`, if you use your layout afterward, or if it's a `const` or a parameter without `take`. To avoid that, write `Heap.new(take layout, limits)`, which makes each of those an error, and ask `heap.layout` from then on.
 - At `layout = heap.layout`, if you use that name after a call that changes the heap. That copy can come long after startup, so write `heap.layout.class_of(size)` in full each time.
 
