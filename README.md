@@ -215,7 +215,7 @@ The proofs are in layers. src/links.stet, src/pool.stet and src/memory.stet each
 
 ## What's only tested
 - **The ceiling on work,** beyond the limits on copying. tests/no_loops.tests reads the source, and fails if a call on a heap can reach a loop, or a call of std that isn't on its short list. It can't see an operator that loops, such as `==` on two lists. test/ceiling.stet times the same calls in a tiny heap and in six huge ones, one of them with 8,000 reserves and caps, and fails if they take a hundred times as long.
-- **That all memory is touched at startup.** On Linux, test/touched.sh fills and empties heaps of 101 layouts, and fails if a call takes a page fault. Memory isn't locked, so a system with swap can still take it back.
+- **That all memory is touched at startup.** On Linux, test/page_faults.sh fills and empties heaps of 101 layouts, and fails if a call takes a page fault. Memory isn't locked, so a system with swap can still take it back.
 - **The heap's choices:** which object moves, which page a new object gets, that moves finish oldest first, and that a free copies a whole first slice. tests/ compares the heap's counts, refusals and bytes with those of a slow heap that makes the same choices.
 - **The figures in bytes.** slow/memory.sh, which is run by hand, compares them with the peak memory of 301 programs on 64-bit Linux, to within 6 MiB.
 - **What doesn't compile.** The compiler refuses a copy of a heap, which is a `unique type`, and a cap that may be missing. test/misuse.sh tries both from a project that adds the package. slow/must_not_panic.sh proves the example under "In a program that mustn't panic" in one, and checks that `must not panic` is still rejected.

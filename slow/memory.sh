@@ -5,7 +5,7 @@ set -e
 
 folder=$(mktemp -d)
 trap 'rm -r "$folder"' EXIT
-stet build bench/memory.stet -o "$folder/memory"
+stet build probes/memory.stet -o "$folder/memory"
 
 # A process has only one peak, so each heap gets its own.
 status=0

@@ -10,13 +10,13 @@ fi
 
 folder=$(mktemp -d)
 trap 'rm -r "$folder"' EXIT
-stet build bench/page_faults.stet -o "$folder/touched"
+stet build probes/page_faults.stet -o "$folder/page_faults"
 
 # The system can cause a fault at any time, but memory that's untouched causes one on every try.
 status=0
 for seed in $(seq 0 100); do
-  "$folder/touched" "$seed" > /dev/null || "$folder/touched" "$seed" > /dev/null ||
-    "$folder/touched" "$seed" || status=1
+  "$folder/page_faults" "$seed" > /dev/null || "$folder/page_faults" "$seed" > /dev/null ||
+    "$folder/page_faults" "$seed" || status=1
 done
 
 exit $status

@@ -1,6 +1,6 @@
 // Draws a heap from the seed that it's given, and fails if its calls take a page fault. Each one is
-// a stall while the system maps memory that should have been touched at startup. test/touched.sh
-// runs it.
+// a stall while the system maps memory that should have been touched at startup.
+// test/page_faults.sh runs it.
 
 import compactfit { Handle, Heap, Layout, Limits, SizeClass }
 import io
