@@ -214,13 +214,13 @@ The proofs stop at startup: `Layout.new` and `Heap.new` are proved to give a val
 The proofs are in layers. src/links.stet, src/pool.stet and src/memory.stet each keep their own rules. src/proofs/sound.stet says what holds between any two of the heap's helpers, and src/proofs/balanced.stet what also holds between calls. The `ProofOnly` fields that they use are never worked out, and none is kept for each object or page. A program that imports the package proves some of its claims again when it's released, which adds about half a minute the first time.
 
 ## What's only tested
-- **The ceiling on work,** beyond the limits on copying. tests/no_loops.tests reads the source, and fails if a call on a heap can reach a loop, or a call of std that isn't on its short list. It can't see an operator that loops, such as `==` on two lists. test/ceiling.stet times the same calls in a tiny heap and in six huge ones, one of them with 8,000 reserves and caps, and fails if they take a hundred times as long.
+- **The ceiling on work,** beyond the limits on copying. test/no_loops.tests reads the source, and fails if a call on a heap can reach a loop, or a call of std that isn't on its short list. It can't see an operator that loops, such as `==` on two lists. test/ceiling.stet times the same calls in a tiny heap and in six huge ones, one of them with 8,000 reserves and caps, and fails if they take a hundred times as long.
 - **That all memory is touched at startup.** On Linux, test/page_faults.sh fills and empties heaps of 101 layouts, and fails if a call takes a page fault. Memory isn't locked, so a system with swap can still take it back.
-- **The heap's choices:** which object moves, which page a new object gets, that moves finish oldest first, and that a free copies a whole first slice. tests/ compares the heap's counts, refusals and bytes with those of a slow heap that makes the same choices.
+- **The heap's choices:** which object moves, which page a new object gets, that moves finish oldest first, and that a free copies a whole first slice. test/models/same_answers.tests compares the heap's counts, refusals and bytes with those of a plain, slow heap that makes the same choices.
 - **The figures in bytes.** slow/memory.sh, which is run by hand, compares them with the peak memory of 301 programs on 64-bit Linux, to within 6 MiB.
 - **What doesn't compile.** The compiler refuses a copy of a heap, which is a `unique type`, and a cap that may be missing. test/misuse.sh tries both from a project that adds the package. slow/must_not_panic.sh proves the example under "In a program that mustn't panic" in one, and checks that `must not panic` is still rejected.
 
-tests/ also checks the proved rules against a plain model after every call, and test/soak.stet runs 300,000 objects in exactly their budget of pages.
+test/models/rules.tests also checks the proved rules after every call, and test/soak.stet runs 300,000 objects in exactly their budget of pages.
 
 ## Speed
 bench/main.stet frees objects at random and replaces them. These are its mean times on one x86-64 machine, with tolerance one and 256-byte slices. A large heap does the same work in each call, but waits for cache misses.

@@ -1,4 +1,4 @@
-// Looks inside a heap, for the model tests in tests/.
+// Looks inside a heap, for the model tests in test/.
 
 // An object's page, and its offset there. A moving object's home is where it's going.
 pub data Home { page: Int, offset: Int }

@@ -2,7 +2,7 @@
 //
 // A handle names an object's record, which says where its bytes are. Each page chains its objects,
 // and each class chains its partly used pages, so no call has to search for anything. Only `new`
-// may have a loop, which puts a ceiling on the others' work. tests/no_loops.tests checks that.
+// may have a loop, which puts a ceiling on the others' work. test/no_loops.tests checks that.
 
 part of heap
 

@@ -1,7 +1,7 @@
 // Caps, as a user sees them.
 
 import compactfit { Heap, Layout, Limits, SizeClass, Usage }
-import ../src/heap { are_same }
+import /src/heap { are_same }
 import ./reserves { allocate, heap_in_mid_move, large, new_heap, small, written }
 
 test "a cap refuses its own class while there's room, and leaves that room to the others" {

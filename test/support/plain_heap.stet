@@ -1,5 +1,6 @@
 // A plain heap, which makes the same choices as the real one but keeps everything in lists that it
-// searches. It has no memory: each object simply owns its bytes.
+// searches. It has no memory: each object simply owns its bytes. test/models/same_answers.tests
+// compares the two.
 
 import compactfit { AccessError, AllocateError, Layout, Limits, Usage }
 

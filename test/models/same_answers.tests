@@ -3,7 +3,7 @@
 
 import compactfit { AccessError, AllocateError, Cap, Handle, Heap, Layout, Limits, SizeClass }
 import random
-import ./plain { PlainHeap }
+import ../support/plain_heap { PlainHeap }
 
 // One object's names in the two heaps.
 type Names { handle: Handle, number: Int }

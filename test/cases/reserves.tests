@@ -2,7 +2,7 @@
 
 import compactfit { Capacity, Handle, Heap, Layout, Limits, SizeClass, Tolerance, Usage }
 import random
-import ../src/heap { are_same }
+import /src/heap { are_same }
 
 // A page holds four objects of the small class, or two of the large one.
 pub const small = 0

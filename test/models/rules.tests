@@ -1,9 +1,10 @@
-// Runs a heap beside a plain Map of byte lists, and checks the spec's rules after every call. The
-// model sees where each object is, and works out classes, partly used pages and moves for itself.
+// Runs a heap beside a Map of byte lists, and checks the spec's rules after every call. This model
+// sees where each object is, and works out classes, partly used pages and moves for itself. So it
+// accepts any choice of page or mover that keeps the rules, which same_answers.tests doesn't.
 
 import compactfit { AllocateError, Handle, Heap, Layout, Limits, SizeClass }
 import random
-import ../src/heap { Home, are_same, audit, bytes_left_to_copy, home_of }
+import /src/heap { Home, are_same, audit, bytes_left_to_copy, home_of }
 
 const page_size = 48
 const class_sizes = [4, 11, 16, 24, 48]  // That's 12, 4, 3, 2 and 1 to a page.
