@@ -1,30 +1,11 @@
 import ./src/heap { bytes_left_to_copy }
+import ./test/support/helpers { allocate, new_heap, pattern, small, start_move }
 
-// A page holds four objects of class 0, two of class 1 or one of class 2.
-fn small_heap(
-  pages: Capacity = 8,
-  objects: Capacity = 100,
-  tolerance: Tolerance = 1,
-  slice_size: SliceSize = 64,
-) -> Heap {
-  classes = [16, 30, 64].map(size => SizeClass { size, tolerance })
-  Heap.new(Layout.new(64, classes), Limits { pages, objects, slice_size })
-}
-
-// Every byte depends on its position and on the object's number.
-fn pattern(number: Int) -> List<u8> { List.filled_by(16, at => u8.wrap(number * 17 + at)) }
-
-// Allocates objects of class 0, and writes each one's pattern to it.
-fn populate(edit target: Heap, count: Size) -> List<Handle> {
-  List.filled_by(count, number => {
-    handle = target.allocate(16)
-    target.write(handle, 0, pattern(number))
-    handle
-  })
-}
+// An object of the last class takes a whole page.
+const three_sizes: [Int] = [16, 30, 64]
 
 test "an object has exactly the size that was asked for, and holds what's written" {
-  var heap = small_heap()
+  var heap = new_heap(pages: 8)
   handle = heap.allocate(5)
   heap.write(handle, 0, "hello")
   heap.write(handle, 3, "p!")
@@ -36,7 +17,7 @@ test "an object has exactly the size that was asked for, and holds what's writte
 type Controller { heap: Heap }
 
 test "a heap can be returned from a function, kept in a record and used there" {
-  var heap = small_heap(pages: 4, slice_size: 16)
+  var heap = new_heap(pages: 4)
   var controller = Controller { heap }
   handle = controller.heap.allocate(4)
   controller.heap.write(handle, 0, "mine")
@@ -44,7 +25,7 @@ test "a heap can be returned from a function, kept in a record and used there" {
 }
 
 test "a write can't leave its object, even where its slot has room" {
-  var heap = small_heap()
+  var heap = new_heap(pages: 8)
   handle = heap.allocate(5)
   heap.write(handle, 0, "hello")
   expect heap.write(
@@ -57,7 +38,7 @@ test "a write can't leave its object, even where its slot has room" {
 }
 
 test "a freed object's handle doesn't reach the one that takes its place" {
-  var heap = small_heap(objects: 1)
+  var heap = new_heap(pages: 8, objects: 1)
   freed = heap.allocate(4)
   heap.free(freed)
   expect not heap.has(freed)
@@ -70,7 +51,7 @@ test "a freed object's handle doesn't reach the one that takes its place" {
 }
 
 test "an allocation that's refused says why" {
-  var heap = small_heap(pages: 1, objects: 2)
+  var heap = new_heap(pages: 1, objects: 2, sizes: three_sizes)
   expect heap.allocate(65) fails :too_large
   _ = heap.allocate(16)
   expect heap.allocate(17) fails :out_of_pages
@@ -79,9 +60,11 @@ test "an allocation that's refused says why" {
 }
 
 test "a page that one class has emptied can go to another" {
-  var heap = small_heap(pages: 2)
-  handles = populate(edit heap, 5)
-  expect heap.usage(0).pages == 2 and heap.usage(0).partial_pages == 1 and heap.free_pages() == 0
+  var heap = new_heap(pages: 2, sizes: three_sizes)
+  handles = allocate(edit heap, small, 5)
+  expect heap.usage(small).pages == 2
+    and heap.usage(small).partial_pages == 1
+    and heap.free_pages() == 0
 
   heap.free(handles[4])
   large = heap.allocate(64)
@@ -90,55 +73,49 @@ test "a page that one class has emptied can go to another" {
 }
 
 test "a hole that would make a second partly used page is filled from the first" {
-  var heap = small_heap()
-  handles = populate(edit heap, 5)
+  var heap = new_heap(pages: 8, slice_size: each(16, 64))
+  handles = allocate(edit heap, small, 5)
   heap.free(handles[0])
-  expect heap.usage(0) is Usage { pages: 1, partial_pages: 0, moves_begun: 1, .. }
+  expect heap.usage(small) is Usage { pages: 1, partial_pages: 0, moves_begun: 1, .. }
   for number in 1..5 { expect heap.bytes(handles[number]) == pattern(number) }
 }
 
 test "nothing moves until a class would exceed its tolerance" {
-  var heap = small_heap(tolerance: 3)
-  handles = populate(edit heap, 16)
+  var heap = new_heap(pages: 8, small_tolerance: 3)
+  handles = allocate(edit heap, small, 16)
   for number in [0, 4, 8, 9] { heap.free(handles[number]) }
-  expect heap.usage(0) is Usage { partial_pages: 3, moves_begun: 0, .. }
+  expect heap.usage(small) is Usage { partial_pages: 3, moves_begun: 0, .. }
 
   heap.free(handles[12])
-  expect heap.usage(0) is Usage { partial_pages: 3, moves_begun: 1, .. }
+  expect heap.usage(small) is Usage { partial_pages: 3, moves_begun: 1, .. }
 }
 
 test "a class can need every page of its budget" {
-  var heap = small_heap(tolerance: 3)
-  handles = populate(edit heap, 16)
+  var heap = new_heap(pages: 8, small_tolerance: 3)
+  handles = allocate(edit heap, small, 16)
   for number in 0..12 {
     if number % 4 > 0 { heap.free(handles[number]) }
   }
 
-  expect heap.usage(0) is Usage { objects: 7, pages: 4, .. }
-  expect heap.layout.max_pages(0, 7) == 4
-}
-
-// Object 4 is moving into the hole that object 0 left, and 5 of its 16 bytes have been copied.
-fn heap_in_mid_move() -> (Heap, List<Handle>) {
-  var heap = small_heap(pages: 2, slice_size: 5)
-  handles = populate(edit heap, 5)
-  heap.free(handles[0])
-  (heap, handles)
+  expect heap.usage(small) is Usage { objects: 7, pages: 4, .. }
+  expect heap.layout.max_pages(small, 7) == 4
 }
 
 test "a large move takes a call for each slice, and then gives up its page" {
-  var (heap, handles) = heap_in_mid_move()
+  var heap = new_heap(pages: 2, slice_size: 5)
+  handles = start_move(edit heap, small)
   for _ in 0..3 {
-    expect heap.usage(0) is Usage { pages: 2, draining_pages: 1, pending_moves: 1, .. }
+    expect heap.usage(small) is Usage { pages: 2, draining_pages: 1, pending_moves: 1, .. }
     heap.step()
     expect heap.bytes(handles[4]) == pattern(4)
   }
 
-  expect heap.pending_moves() == 0 and heap.usage(0).pages == 1
+  expect heap.pending_moves() == 0 and heap.usage(small).pages == 1
 }
 
 test "any write at any point in a move is kept" {
-  var (heap, handles) = heap_in_mid_move()
+  var heap = new_heap(pages: 2, slice_size: 5)
+  handles = start_move(edit heap, small)
   for _ in 0..each(0..3) { heap.step() }
   start = each(0..16)
   end = each(start..17)
@@ -155,44 +132,47 @@ test "any write at any point in a move is kept" {
 }
 
 test "freeing a moving object frees both of its slots" {
-  var (heap, handles) = heap_in_mid_move()
+  var heap = new_heap(pages: 2, slice_size: 5)
+  handles = start_move(edit heap, small)
   heap.free(handles[4])
-  expect heap.usage(0) is Usage { objects: 3, pages: 1, pending_moves: 0, .. }
+  expect heap.usage(small) is Usage { objects: 3, pages: 1, pending_moves: 0, .. }
 }
 
 test "an allocation takes the hole, and spares the moving object its move" {
-  var (heap, handles) = heap_in_mid_move()
-  newcomer = populate(edit heap, 1)[0]
-  expect heap.usage(0) is Usage { objects: 5, pages: 2, pending_moves: 0, .. }
+  var heap = new_heap(pages: 2, slice_size: 5)
+  handles = start_move(edit heap, small)
+  newcomer = allocate(edit heap, small)[0]
+  expect heap.usage(small) is Usage { objects: 5, pages: 2, pending_moves: 0, .. }
   expect heap.bytes(handles[4]) == pattern(4) and heap.bytes(newcomer) == pattern(0)
 }
 
 test "a moving object is sent on when its target's page has to empty" {
-  var heap = small_heap(slice_size: 5)
-  handles = populate(edit heap, 9)
+  var heap = new_heap(pages: 8, slice_size: 5)
+  handles = allocate(edit heap, small, 9)
   for number in 0..5 { heap.free(handles[number]) }
-  expect heap.usage(0) is Usage { pages: 2, pending_moves: 1, moves_begun: 2, .. }
+  expect heap.usage(small) is Usage { pages: 2, pending_moves: 1, moves_begun: 2, .. }
 
   for _ in 0..3 { heap.step() }
-  expect heap.usage(0) is Usage { pages: 1, pending_moves: 0, .. }
+  expect heap.usage(small) is Usage { pages: 1, pending_moves: 0, .. }
   for number in 5..9 { expect heap.bytes(handles[number]) == pattern(number) }
 }
 
 test "frees go on being accepted however many moves are pending" {
-  var heap = small_heap(pages: 100, objects: 400, slice_size: 8)
-  handles = populate(edit heap, 400)
+  var heap = new_heap(pages: 100, objects: 400, slice_size: 8)
+  handles = allocate(edit heap, small, 400)
   for number in 0..400 by 4 { heap.free(handles[number]) }
-  expect heap.usage(0) is Usage { pages: 100, draining_pages: 25, pending_moves: 75, .. }
+  expect heap.usage(small) is Usage { pages: 100, draining_pages: 25, pending_moves: 75, .. }
 
   for _ in 0..75 { heap.step() }
-  expect heap.usage(0) is Usage { pages: 75, pending_moves: 0, .. }
+  expect heap.usage(small) is Usage { pages: 75, pending_moves: 0, .. }
   for number, handle in handles {
     if number % 4 > 0 { expect heap.bytes(handle) == pattern(number) }
   }
 }
 
 test "an allocation is told when finishing a move would give it a page" {
-  var (heap, _) = heap_in_mid_move()
+  var heap = new_heap(pages: 2, slice_size: 5, sizes: three_sizes)
+  _ = start_move(edit heap, small)
   expect heap.allocate(64) fails :pages_draining
   while heap.pending_moves() > 0 { heap.step() }
   expect heap.allocate(64) succeeds
@@ -200,8 +180,8 @@ test "an allocation is told when finishing a move would give it a page" {
 }
 
 test "a link that's stored in an object survives the move of what it points to" {
-  var heap = small_heap()
-  handles = populate(edit heap, 5)
+  var heap = new_heap(pages: 8)
+  handles = allocate(edit heap, small, 5)
   heap.write(handles[1], 0, handles[4].to_bytes())
   heap.free(handles[0])
   expect Handle.from_bytes(heap.bytes(handles[1])[..12]) is some(link)
@@ -210,20 +190,20 @@ test "a link that's stored in an object survives the move of what it points to" 
 }
 
 test "made-up handles reach nothing in a heap whose objects were all freed" (bytes: [u8; 12]) {
-  var heap = small_heap()
-  for handle in populate(edit heap, 5) { heap.free(handle) }
+  var heap = new_heap(pages: 8)
+  for handle in allocate(edit heap, small, 5) { heap.free(handle) }
   if Handle.from_bytes(bytes) is some(forged) { expect heap.free(forged) fails :stale_handle }
 }
 
 test "every object can be moving at once, and the oldest moves finish first" {
-  var heap = small_heap(pages: 7, slice_size: 8)
-  handles = populate(edit heap, 28)
+  var heap = new_heap(pages: 7, slice_size: 8)
+  handles = allocate(edit heap, small, 28)
   for page in 0..4 {
     heap.free(handles[page * 4])
     for hole in 0..3 { heap.free(handles[16 + page * 3 + hole]) }
   }
 
-  expect heap.usage(0) is Usage { objects: 12, pending_moves: 12, .. }
+  expect heap.usage(small) is Usage { objects: 12, pending_moves: 12, .. }
   for _ in 0..3 { heap.step() }
   for number in 1..4 { expect bytes_left_to_copy(heap, handles[number]) == 0 }
 }

@@ -2,7 +2,7 @@
 
 import compactfit { Heap, Layout, Limits, SizeClass, Usage }
 import /src/heap { are_same }
-import ./reserves { allocate, heap_in_mid_move, large, new_heap, small, written }
+import ../support/helpers { allocate, large, new_heap, pattern, small, start_move }
 
 test "a cap refuses its own class while there's room, and leaves that room to the others" {
   var heap = new_heap(pages: 4)
@@ -67,7 +67,8 @@ test "a cap can be zero, taken off, or more than any heap could hold" {
 }
 
 test "a cap that's set during a move leaves the move to finish" {
-  var (heap, third) = heap_in_mid_move(large_reserve: 0)
+  var heap = new_heap(pages: 2)
+  handles = start_move(edit heap, large)
   heap.set_cap(large, 2)
   expect allocate(edit heap, large) fails :at_cap
   expect allocate(edit heap, small) fails :pages_draining
@@ -75,11 +76,12 @@ test "a cap that's set during a move leaves the move to finish" {
 
   heap.step()
   expect allocate(edit heap, small) succeeds
-  expect heap.bytes(third) == written.bytes
+  expect heap.bytes(handles[2]) == pattern(2, size: 32)
 }
 
 test "a class at its cap isn't told that steps would help" {
-  var (heap, _) = heap_in_mid_move(large_reserve: 0)
+  var heap = new_heap(pages: 2)
+  _ = start_move(edit heap, large)
   heap.set_cap(small, 0)
   expect allocate(edit heap, small) fails :at_cap
 }

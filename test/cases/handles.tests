@@ -1,7 +1,7 @@
 // Reading a handle from an object's bytes, as a user sees it.
 
 import compactfit { Handle }
-import ./reserves { new_heap }
+import ../support/helpers { new_heap }
 
 test "a link is read from exactly its twelve bytes, and any others are refused" {
   var heap = new_heap(pages: 4)

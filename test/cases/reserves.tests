@@ -1,24 +1,9 @@
 // Reserves, as a user sees them.
 
-import compactfit { Capacity, Handle, Heap, Layout, Limits, SizeClass, Tolerance, Usage }
+import compactfit { Heap, Layout, Limits, SizeClass, Tolerance, Usage }
 import random
 import /src/heap { are_same }
-
-// A page holds four objects of the small class, or two of the large one.
-pub const small = 0
-pub const large = 1
-
-fn two_classes(small_tolerance: Tolerance) -> Layout {
-  Layout.new(64, [SizeClass { size: 16, tolerance: small_tolerance }, SizeClass { size: 32 }])
-}
-
-pub fn new_heap(pages: Capacity, objects: Capacity = 100, small_tolerance: Tolerance = 1) -> Heap {
-  Heap.new(two_classes(small_tolerance), Limits { pages, objects, slice_size: 16 })
-}
-
-pub fn allocate(edit target: Heap, class: Size, count: Size = 1) -> List<Handle> {
-  List.filled_by(count, _ => target.allocate(target.layout.classes[class].size))
-}
+import ../support/helpers { allocate, large, new_heap, new_layout, pattern, small, start_move }
 
 test "a reserve keeps pages from other classes, and isn't a cap" {
   var heap = new_heap(pages: 4)
@@ -68,21 +53,10 @@ test "lowering a reserve gives its room back" {
   expect heap.spare_pages() == 1 and heap.room(small) == 7
 }
 
-// Two pages, one of which is draining. The handle is that of the large object that's moving out.
-pub fn heap_in_mid_move(large_reserve: Size) -> (Heap, Handle) {
-  var heap = new_heap(pages: 2)
-  heap.set_reserve(large, large_reserve)
-  handles = allocate(edit heap, large, 3)
-  heap.write(handles[2], 0, written)
-  heap.free(handles[0])
-  expect heap.usage(large) is Usage { pending_moves: 1, draining_pages: 1, .. }
-  (heap, handles[2])
-}
-
-pub const written = "these bytes fill two full slices"
-
 test "a call is told when steps would let it succeed" {
-  var (heap, _) = heap_in_mid_move(large_reserve: 2)
+  var heap = new_heap(pages: 2)
+  heap.set_reserve(large, 2)
+  _ = start_move(edit heap, large)
   expect allocate(edit heap, small) fails :pages_draining
   expect heap.set_reserve(small, 1) fails :pages_draining
   expect heap.set_reserve(small, 5) fails :out_of_pages
@@ -94,7 +68,9 @@ test "a call is told when steps would let it succeed" {
 }
 
 test "a draining page that will go back to a reserve is no use to another class" {
-  var (heap, _) = heap_in_mid_move(large_reserve: 3)
+  var heap = new_heap(pages: 2)
+  heap.set_reserve(large, 3)
+  _ = start_move(edit heap, large)
   expect allocate(edit heap, small) fails :out_of_pages
   heap.step()
   expect allocate(edit heap, small) fails :out_of_pages
@@ -102,15 +78,18 @@ test "a draining page that will go back to a reserve is no use to another class"
 }
 
 test "a class can use its reserve with or without a step" {
-  var (heap, third) = heap_in_mid_move(large_reserve: 3)
+  var heap = new_heap(pages: 2)
+  heap.set_reserve(large, 3)
+  handles = start_move(edit heap, large)
   if each(false, true) { heap.step() }
   expect heap.room(large) == 2
   expect allocate(edit heap, large) succeeds
-  expect heap.bytes(third) == written.bytes
+  expect heap.bytes(handles[2]) == pattern(2, size: 32)
 }
 
 test "a reserve that's set during a move decides where the draining page will go" {
-  var (heap, _) = heap_in_mid_move(large_reserve: 0)
+  var heap = new_heap(pages: 2)
+  _ = start_move(edit heap, large)
   usage = heap.usage(large)
   expect heap.set_reserve(large, 5) fails :out_of_pages  // Its own draining page counts only once.
   heap.set_reserve(large, 4)
@@ -135,7 +114,7 @@ test "a class ties up its partly used pages, and no reserve makes it give them u
 }
 
 test "the pages that a layout gives for some reserves hold them in any order" (seed: u32) {
-  layout = two_classes(small_tolerance: 3)
+  layout = new_layout(small_tolerance: 3)
   expect layout.pages_to_reserve([8, 3]) == 4 and layout.page_budget([8, 3]) == 6
 
   var heap = new_heap(pages: 4, objects: 11, small_tolerance: 3)
@@ -153,7 +132,7 @@ test "no fewer pages can grant those reserves" (
   larges: u8,
   small_tolerance: Tolerance,
 ) {
-  fewest = two_classes(small_tolerance).pages_to_reserve([smalls, larges])
+  fewest = new_layout(small_tolerance).pages_to_reserve([smalls, larges])
   pages = each(max(fewest - 1, 0), fewest)
   var heap = new_heap(pages, objects: 510, small_tolerance: small_tolerance)
   are_granted = {
