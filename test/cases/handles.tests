@@ -1,7 +1,7 @@
-// Reading a handle from an object's bytes, as a user sees it.
+// Storing a handle in an object as a link, and reading it back, as a user sees it.
 
 import compactfit { Handle }
-import ../support/helpers { new_heap }
+import ../support/helpers { allocate, new_heap, pattern, small }
 
 test "a link is read from exactly its twelve bytes, and any others are refused" {
   var heap = new_heap(pages: 4)
@@ -35,4 +35,20 @@ test "any bytes read as a handle, a missing link or the error" (start: List<u8>)
       expect Handle.from_bytes(part) is some(handle) and handle.to_bytes()[..] == part
     }
   }
+}
+
+test "a link that's stored in an object survives the move of what it points to" {
+  var heap = new_heap(pages: 8)
+  handles = allocate(edit heap, small, 5)
+  heap.write(handles[1], 0, handles[4].to_bytes())
+  heap.free(handles[0])
+  expect Handle.from_bytes(heap.bytes(handles[1])[..12]) is some(link)
+    and heap.bytes(link) == pattern(4)
+  expect Handle.from_bytes([u8(0); 12]) is none
+}
+
+test "made-up handles reach nothing in a heap whose objects were all freed" (bytes: [u8; 12]) {
+  var heap = new_heap(pages: 8)
+  for handle in allocate(edit heap, small, 5) { heap.free(handle) }
+  if Handle.from_bytes(bytes) is some(forged) { expect heap.free(forged) fails :stale_handle }
 }

@@ -8,6 +8,9 @@ pub const large = 1
 
 const usual_sizes: [Int] = [16, 32]
 
+// With these, there's also a class whose objects each take a whole page.
+pub const three_sizes: [Int] = [16, 30, 64]
+
 pub fn new_heap(
   pages: Capacity,
   objects: Capacity = 100,

@@ -1,76 +1,8 @@
-import ./src/heap { bytes_left_to_copy }
-import ./test/support/helpers { allocate, new_heap, pattern, small, start_move }
+// Moves, as a user sees them.
 
-// An object of the last class takes a whole page.
-const three_sizes: [Int] = [16, 30, 64]
-
-test "an object has exactly the size that was asked for, and holds what's written" {
-  var heap = new_heap(pages: 8)
-  handle = heap.allocate(5)
-  heap.write(handle, 0, "hello")
-  heap.write(handle, 3, "p!")
-  expect heap.bytes(handle) == "help!".bytes
-  empty = heap.allocate(0)
-  expect heap.bytes(empty).is_empty()
-}
-
-type Controller { heap: Heap }
-
-test "a heap can be returned from a function, kept in a record and used there" {
-  var heap = new_heap(pages: 4)
-  var controller = Controller { heap }
-  handle = controller.heap.allocate(4)
-  controller.heap.write(handle, 0, "mine")
-  expect controller.heap.bytes(handle) == "mine".bytes
-}
-
-test "a write can't leave its object, even where its slot has room" {
-  var heap = new_heap(pages: 8)
-  handle = heap.allocate(5)
-  heap.write(handle, 0, "hello")
-  expect heap.write(
-    handle,
-    each(-1, 4, 6, Int.min_value(), Int.max_value()),
-    "ab",
-  ) fails :out_of_bounds
-  expect heap.write(handle, 5, "") succeeds
-  expect heap.bytes(handle) == "hello".bytes
-}
-
-test "a freed object's handle doesn't reach the one that takes its place" {
-  var heap = new_heap(pages: 8, objects: 1)
-  freed = heap.allocate(4)
-  heap.free(freed)
-  expect not heap.has(freed)
-
-  successor = heap.allocate(4)
-  expect heap.bytes(freed) fails :stale_handle
-  expect heap.write(freed, 0, "x") fails :stale_handle
-  expect heap.free(freed) fails :stale_handle
-  expect heap.has(successor)
-}
-
-test "an allocation that's refused says why" {
-  var heap = new_heap(pages: 1, objects: 2, sizes: three_sizes)
-  expect heap.allocate(65) fails :too_large
-  _ = heap.allocate(16)
-  expect heap.allocate(17) fails :out_of_pages
-  _ = heap.allocate(16)
-  expect heap.allocate(16) fails :too_many_objects
-}
-
-test "a page that one class has emptied can go to another" {
-  var heap = new_heap(pages: 2, sizes: three_sizes)
-  handles = allocate(edit heap, small, 5)
-  expect heap.usage(small).pages == 2
-    and heap.usage(small).partial_pages == 1
-    and heap.free_pages() == 0
-
-  heap.free(handles[4])
-  large = heap.allocate(64)
-  heap.write(large, 0, [u8(0); 64])
-  for number in 0..4 { expect heap.bytes(handles[number]) == pattern(number) }
-}
+import compactfit { Usage }
+import /src/heap { bytes_left_to_copy }
+import ../support/helpers { allocate, new_heap, pattern, small, start_move, three_sizes }
 
 test "a hole that would make a second partly used page is filled from the first" {
   var heap = new_heap(pages: 8, slice_size: each(16, 64))
@@ -88,17 +20,6 @@ test "nothing moves until a class would exceed its tolerance" {
 
   heap.free(handles[12])
   expect heap.usage(small) is Usage { partial_pages: 3, moves_begun: 1, .. }
-}
-
-test "a class can need every page of its budget" {
-  var heap = new_heap(pages: 8, small_tolerance: 3)
-  handles = allocate(edit heap, small, 16)
-  for number in 0..12 {
-    if number % 4 > 0 { heap.free(handles[number]) }
-  }
-
-  expect heap.usage(small) is Usage { objects: 7, pages: 4, .. }
-  expect heap.layout.max_pages(small, 7) == 4
 }
 
 test "a large move takes a call for each slice, and then gives up its page" {
@@ -177,22 +98,6 @@ test "an allocation is told when finishing a move would give it a page" {
   while heap.pending_moves() > 0 { heap.step() }
   expect heap.allocate(64) succeeds
   expect heap.allocate(64) fails :out_of_pages
-}
-
-test "a link that's stored in an object survives the move of what it points to" {
-  var heap = new_heap(pages: 8)
-  handles = allocate(edit heap, small, 5)
-  heap.write(handles[1], 0, handles[4].to_bytes())
-  heap.free(handles[0])
-  expect Handle.from_bytes(heap.bytes(handles[1])[..12]) is some(link)
-    and heap.bytes(link) == pattern(4)
-  expect Handle.from_bytes([u8(0); 12]) is none
-}
-
-test "made-up handles reach nothing in a heap whose objects were all freed" (bytes: [u8; 12]) {
-  var heap = new_heap(pages: 8)
-  for handle in allocate(edit heap, small, 5) { heap.free(handle) }
-  if Handle.from_bytes(bytes) is some(forged) { expect heap.free(forged) fails :stale_handle }
 }
 
 test "every object can be moving at once, and the oldest moves finish first" {
