@@ -5,6 +5,7 @@
 import compactfit { AllocateError, Handle, Heap, Layout, Limits, SizeClass }
 import random
 import /src/heap { Home, are_same, audit, bytes_left_to_copy, home_of }
+import ../support/helpers { refusal }
 
 const page_size = 48
 const class_sizes = [4, 11, 16, 24, 48]  // That's 12, 4, 3, 2 and 1 to a page.
@@ -69,16 +70,9 @@ fn Trial.picked(self, pick: u8) -> Handle? {
 }
 
 fn Trial.allocate(edit self, size: Request) {
-  if @refusal(size) is some(reason) {
+  if @expected_refusal(size) is some(reason) {
     before = copy @heap
-    refusal: AllocateError? = {
-      _ = @heap.allocate(size)
-      none
-    } catch error {
-      error
-    }
-
-    expect refusal == reason and are_same(@heap, before)
+    expect refusal(() => { _ = @heap.allocate(size) }) == reason and are_same(@heap, before)
     return
   }
 
@@ -92,7 +86,7 @@ fn Trial.allocate(edit self, size: Request) {
   }
 }
 
-fn Trial.refusal(self, size: Request) -> AllocateError? {
+fn Trial.expected_refusal(self, size: Request) -> AllocateError? {
   class = class_of(size) else return :too_large
   var shares = @shares()
   edit share = shares[class]
@@ -133,14 +127,14 @@ fn Trial.set_reserve(edit self, class: ClassIndex, count: Count) {
   before = copy self
   var shares = @shares()
   shares[class].reserve = count
-  @heap.set_reserve(class, count) catch reason {
-    expect @refusal_of(shares) == reason and are_same(@heap, before.heap)
-    expect count > @reserves[class]
+  reason = refusal(() => @heap.set_reserve(class, count))
+  expect reason == @refusal_of(shares)
+  if reason is not none {
+    expect are_same(@heap, before.heap) and count > @reserves[class]
     return
   }
 
   @reserves[class] = count
-  expect @refusal_of(shares) is none
   @expect_same_objects(before)
 }
 

@@ -1,8 +1,9 @@
 // Makes each call on both a heap and the plain one, and expects the same answers. That covers which
 // object moves, since it decides what later calls do.
 
-import compactfit { AccessError, AllocateError, Cap, Handle, Heap, Layout, Limits, SizeClass }
+import compactfit { Cap, Handle, Heap, Layout, Limits, SizeClass }
 import random
+import ../support/helpers { refusal }
 import ../support/plain_heap { PlainHeap }
 
 // One object's names in the two heaps.
@@ -35,13 +36,10 @@ fn Twins.any_size(edit self) -> Size {
 
 fn Twins.allocate(edit self, size: Size) {
   bytes = @rng.bytes(min(size, 251)).repeat(size / 251 + 1)[..size].list()
-  number = @plain.allocate(bytes) catch expected {
-    _ = @heap.allocate(size) catch error {
-      expect error == expected
-      return
-    }
-
-    panic("only the plain heap refused an allocation")
+  var number = 0
+  if refusal(() => { number = @plain.allocate(bytes) }) is some(reason) {
+    expect refusal(() => { _ = @heap.allocate(size) }) == reason
+    return
   }
 
   handle = @heap.allocate(size)
@@ -115,41 +113,48 @@ fn Twins.cap_any(edit self) {
   }
 }
 
-fn refusal<E>(call: fn() fails E) -> E? {
-  call() catch error { return error }
-  none
-}
+// The calls that a swing can mix in among its allocations, frees and writes.
+type Aside = step | reserve | cap
 
-// Fills and empties the heaps twice.
-fn Twins.swing(
-  edit self,
-  calls: Int,
-  step_chance: F64,
-  sets_reserves: Bool = false,
-  sets_caps: Bool = false,
-) {
-  for turn in 0..calls {
-    is_filling = turn % (calls / 2) < calls / 4
-    if @rng.chance(step_chance) {
-      @heap.step()
-      @plain.step()
-    } else if sets_reserves and @rng.chance(0.1) {
-      @reserve_any()
-    } else if sets_caps and @rng.chance(0.1) {
-      @cap_any()
-    } else if @rng.chance(0.2) {
-      @write_any()
-      @use_freed()
-    } else if @rng.chance(if is_filling { 0.85 } else { 0.25 }) {
-      @allocate(@any_size())
-    } else {
-      @free_any()
+// Fills and empties the heaps twice. In each turn, each aside in order has its chance to be made
+// instead.
+fn Twins.swing(edit self, turns: Int, asides: [(Aside, F64)]) {
+  for turn in 0..turns {
+    match @pick_aside(asides) {
+      some(:step) => @step()
+      some(:reserve) => @reserve_any()
+      some(:cap) => @cap_any()
+      none => @use_objects(is_filling: turn % (turns / 2) < turns / 4)
     }
 
     @expect_same_counts()
   }
 
   for names in @live { @expect_same_bytes(names) }
+}
+
+fn Twins.pick_aside(edit self, asides: [(Aside, F64)]) -> Aside? {
+  for (aside, chance) in asides {
+    if @rng.chance(chance) { return aside }
+  }
+
+  none
+}
+
+fn Twins.step(edit self) {
+  @heap.step()
+  @plain.step()
+}
+
+fn Twins.use_objects(edit self, is_filling: Bool) {
+  if @rng.chance(0.2) {
+    @write_any()
+    @use_freed()
+  } else if @rng.chance(if is_filling { 0.85 } else { 0.25 }) {
+    @allocate(@any_size())
+  } else {
+    @free_any()
+  }
 }
 
 fn Twins.expect_same_bytes(self, names: Names) {
@@ -188,9 +193,10 @@ test "any small heap gives the plain one's answers" (
 
   layout = Layout.new(size + spare_bytes, size_classes)
   var twins = Twins.new(layout, Limits { pages, objects, slice_size: slice_size + 1 }, seed)
-  twins.swing(400, step_chance: F64(seed % 3) / 4.0)
-  twins.swing(400, step_chance: F64(seed % 3) / 4.0, sets_reserves: true)
-  twins.swing(400, step_chance: F64(seed % 3) / 4.0, sets_reserves: true, sets_caps: true)
+  step_chance = F64(seed % 3) / 4.0
+  twins.swing(400, [(:step, step_chance)])
+  twins.swing(400, [(:step, step_chance), (:reserve, 0.1)])
+  twins.swing(400, [(:step, step_chance), (:reserve, 0.1), (:cap, 0.1)])
 }
 
 test "a controller's heap gives the plain one's answers" {
@@ -212,7 +218,7 @@ test "a controller's heap gives the plain one's answers" {
 
   // Enough frees in a row that the classes with a tolerance of four have to move objects too.
   for _ in 0..600 { twins.free_any() }
-  twins.swing(1000, step_chance: each(0.0, 0.3))
+  twins.swing(1000, [(:step, each(0.0, 0.3))])
   for class in 0..5 { expect twins.heap.usage(class).moves_begun > 0 }
 }
 
@@ -220,15 +226,15 @@ test "objects of around 64 KiB and over give the plain heap's answers" {
   layout = Layout.new(210_001, [8, 65_533, 65_536, 100_000].map(size => SizeClass { size }))
   var twins =
     Twins.new(layout, Limits { pages: 20, objects: 100, slice_size: each(30_000, 1 << 40) }, 1)
-  twins.swing(400, step_chance: 0.1)
+  twins.swing(400, [(:step, 0.1)])
   for class in 1..4 { expect twins.heap.usage(class).moves_begun > 0 }
 }
 
 test "more classes than a handle can name give the plain heap's answers" {
   layout = Layout.new(90, List.filled_by(40, class => SizeClass { size: class + 4 }))
   var twins = Twins.new(layout, Limits { pages: 200, objects: 500, slice_size: 16 }, 1)
-  twins.swing(1600, step_chance: 0.1)
+  twins.swing(1600, [(:step, 0.1)])
   for class in 30..=32 { expect twins.heap.usage(class).moves_begun > 0 }
-  twins.swing(800, step_chance: 0.1, sets_reserves: true)
-  twins.swing(800, step_chance: 0.1, sets_caps: true)
+  twins.swing(800, [(:step, 0.1), (:reserve, 0.1)])
+  twins.swing(800, [(:step, 0.1), (:cap, 0.1)])
 }
