@@ -10,6 +10,17 @@ test "classes have to ascend and to fit in a page" {
   expect layout_of(64, [4, 64]) succeeds
 }
 
+fn error_text(sizes: [Int]) -> Text? {
+  _ = layout_of(64, sizes) catch error { return "{error}" }
+  none
+}
+
+test error_text {
+  []      => "a layout needs at least one size class"
+  [16, 8] => "size class 1 isn't larger than the one before it"
+  [8, 65] => "size class 1 is larger than a page"
+}
+
 test "a size gets the first class that holds it" (first: u8, others: List<u8>) {
   scale = each(1, 3, 8)
   var sizes = (others + [first]).map(n => (Int(n) + 4) * scale).sorted()

@@ -1,7 +1,7 @@
 // Storing a handle in an object as a link, and reading it back, as a user sees it.
 
 import compactfit { Handle }
-import ../support/helpers { allocate, new_heap, pattern, small }
+import ../support/helpers { allocate, large, new_heap, pattern, small, start_move }
 
 test "a link is read from exactly its twelve bytes, and any others are refused" {
   var heap = new_heap(pages: 4)
@@ -45,6 +45,25 @@ test "a link that's stored in an object survives the move of what it points to" 
   expect Handle.from_bytes(heap.bytes(handles[1])[..12]) is some(link)
     and heap.bytes(link) == pattern(4)
   expect Handle.from_bytes([u8(0); 12]) is none
+}
+
+test "a link can be written across the edge of a move, and goes stale with its target" {
+  var heap = new_heap(pages: 4)
+  target = heap.allocate(4)
+  holder = start_move(edit heap, large)[2]
+  heap.write(holder, 10, target.to_bytes())
+  expect Handle.from_bytes(heap.bytes(holder)[10..22]) == target
+  heap.step()
+  expect heap.pending_moves() == 0
+  expect Handle.from_bytes(heap.bytes(holder)[10..22]) == target
+
+  heap.free(target)
+  successor = heap.allocate(4)
+  heap.write(successor, 0, "next")
+  link = Handle.from_bytes(heap.bytes(holder)[10..22]) else panic("a stale link isn't missing")
+  expect not heap.has(link)
+  expect heap.write(link, each(0, 99), "x") fails :stale_handle
+  expect heap.bytes(successor) == "next".bytes
 }
 
 test "made-up handles reach nothing in a heap whose objects were all freed" (bytes: [u8; 12]) {

@@ -2,7 +2,7 @@
 
 import compactfit { Usage }
 import /src/heap { bytes_left_to_copy }
-import ../support/helpers { allocate, new_heap, pattern, small, start_move, three_sizes }
+import ../support/helpers { allocate, large, new_heap, pattern, small, start_move, three_sizes }
 
 test "a hole that would make a second partly used page is filled from the first" {
   var heap = new_heap(pages: 8, slice_size: each(16, 64))
@@ -111,4 +111,35 @@ test "every object can be moving at once, and the oldest moves finish first" {
   expect heap.usage(small) is Usage { objects: 12, pending_moves: 12, .. }
   for _ in 0..3 { heap.step() }
   for number in 1..4 { expect bytes_left_to_copy(heap, handles[number]) == 0 }
+}
+
+test "an object of exactly one slice moves at once, though its slot is larger" {
+  var heap = new_heap(pages: 4, slice_size: 20)
+  handles = List.filled_by(3, _ => heap.allocate(20))
+  heap.free(handles[0])
+  expect heap.usage(large) is Usage { pages: 1, pending_moves: 0, moves_begun: 1, .. }
+}
+
+test "an object of one byte more than a slice needs a step" {
+  var heap = new_heap(pages: 4, slice_size: 20)
+  handles = List.filled_by(3, _ => heap.allocate(21))
+  heap.free(handles[0])
+  expect heap.usage(large) is Usage { pages: 2, draining_pages: 1, pending_moves: 1, .. }
+  heap.step()
+  expect heap.usage(large).pages == 1
+}
+
+test "steps finish the oldest move first, though another class's is shorter" {
+  var heap = new_heap(pages: 4, slice_size: 8)
+  larges = allocate(edit heap, large, 3)
+  smalls = allocate(edit heap, small, 5)
+  heap.free(larges[0])
+  heap.free(smalls[0])
+
+  for (large_moves, small_moves, free_pages) in [(1, 1, 0), (1, 1, 0), (0, 1, 1), (0, 0, 2)] {
+    heap.step()
+    expect heap.usage(large).pending_moves == large_moves
+    expect heap.usage(small).pending_moves == small_moves
+    expect heap.free_pages() == free_pages
+  }
 }

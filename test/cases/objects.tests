@@ -1,6 +1,7 @@
 // Allocating, writing and freeing objects, as a user sees it.
 
 import compactfit { Heap, Usage }
+import /src/heap { are_same }
 import ../support/helpers { allocate, new_heap, pattern, small, three_sizes }
 
 test "an object has exactly the size that was asked for, and holds what's written" {
@@ -80,4 +81,33 @@ test "a class can need every page of its budget" {
 
   expect heap.usage(small) is Usage { objects: 7, pages: 4, .. }
   expect heap.layout.max_pages(small, 7) == 4
+}
+
+test "a heap with no pages has nothing to step, and no room" {
+  var heap = new_heap(pages: 0)
+  before = copy heap
+  heap.step()
+  expect are_same(heap, before) and heap.room(small) == 0
+  expect heap.allocate(1) fails :out_of_pages
+  expect heap.set_reserve(small, 1) fails :out_of_pages
+  expect heap.set_reserve(small, 0) succeeds
+}
+
+test "a heap with no pages and no objects gives the first reason that fits" {
+  var heap = new_heap(pages: 0, objects: 0)
+  expect heap.allocate(1) fails :too_many_objects
+  expect heap.set_reserve(small, 1) fails :too_many_objects
+  expect heap.allocate(33) fails :too_large
+}
+
+test "an object of no bytes takes a slot, and moves like any other" {
+  var heap = new_heap(pages: 4)
+  handles = List.filled_by(5, _ => heap.allocate(0))
+  expect heap.usage(small) is Usage { objects: 5, pages: 2, .. }
+  expect heap.write(handles[4], 0, "") succeeds
+  expect heap.write(handles[4], 0, "x") fails :out_of_bounds
+
+  heap.free(handles[0])
+  expect heap.usage(small) is Usage { pages: 1, pending_moves: 0, moves_begun: 1, .. }
+  expect heap.has(handles[4]) and heap.bytes(handles[4]).is_empty()
 }
