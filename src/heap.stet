@@ -1,7 +1,7 @@
 // The calls that users make, and what each one promises.
 
-part terms, state, moves, reserves, proofs/sound, proofs/balanced, proofs/counts, proofs/usage
-part proofs/spare
+part terms, state, moves, reserves, caps
+part proofs/sound, proofs/balanced, proofs/counts, proofs/usage, proofs/spare
 
 import ./layout { Layout, Tolerance, max_pages_is_enough }
 import ./links { Capacity, Chain, Id, Links, no_chain }

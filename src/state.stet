@@ -39,13 +39,6 @@ type Class {
   cap: Cap? = none,
 }
 
-// How many more objects the class's cap allows, if it has one. A reserve is a promise, so a cap
-// that's below it only applies once the reserve is filled.
-fn Class.room_under_cap(self) -> Int? {
-  most = max(try @cap, Int(@reserve))
-  max(most - @object_count, 0)
-}
-
 // This is apart from the Heap, whose claims have to hold whenever it's passed to a helper.
 type State {
   slice_size: SliceSize,
@@ -244,17 +237,6 @@ inline fn State.write(edit self, id: Id<Object>, offset: Int, bytes: [u8]) fails
   if not 0 <= offset <= Int(size) - bytes.size { fail :out_of_bounds }
   @memory.store(place.address(), offset, bytes)
   @contents = proof_only(@contents_after(id, offset, bytes))
-}
-
-fn State.set_cap(edit self, class_index: Size, count: Cap?) {
-  proved require @is_balanced() and class_index < @classes.size
-  claim never panics
-  claim @is_balanced() and @has_moves_begun_of(old self)
-  claim @caps == (old @caps).with_item_at(class_index, count)
-
-  @classes[class_index].cap = count
-  @caps = proof_only(@caps.with_item_at(class_index, count))
-  proof @one_class_changed(old self, class_index)
 }
 
 fn State.find(self, handle: Handle) -> Id<Object>? {
