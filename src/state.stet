@@ -150,16 +150,21 @@ inline fn State.allocate(edit self, class_index: Size, size: Size) -> Handle fai
   claim if fails :out_of_pages { old @spare.settled_pages == 0 }
   claim never fails :too_large
 
+  proof @room_is_vacant(class_index)
+  proof @pages.links.describe(partial_chain(class_index))
+  proof @pages.links.describe(draining_chain(class_index))
+
+  // All of a class's refusals are here, in their order, and come before any change.
   if @classes[class_index].room_under_cap() == 0 { fail :at_cap }
-  if @spare.objects == 0 and @classes[class_index].object_count >= @classes[class_index].reserve {
-    fail :too_many_objects
+  if @is_out_of_objects(class_index) { fail :too_many_objects }
+  page = @classes[class_index].partial.first() else {
+    if @classes[class_index].draining.first() is none and @is_out_of_pages(class_index) {
+      fail if @spare.settled_pages > 0 { :pages_draining } else { :out_of_pages }
+    }
+
+    @open_page(class_index)
   }
 
-  proof @room_is_vacant(class_index)
-  if @classes[class_index].partial.size == 0 { @open_page(class_index) }
-
-  proof @pages.links.describe(partial_chain(class_index))
-  page = @classes[class_index].partial.first() else panic("the class has a page with room")
   prove @is_balanced_but(Int(page), 0) and @is_open(Int(page), class_index)
   proof @moves.links.describe(Int(page))
   spec was_open = self
@@ -297,9 +302,7 @@ inline fn State.add_object(edit self, class_index: Size, size: Size, slot: Slot)
   if is_large(size) { @large_sizes[u32(id)] = u32(size) }
   @objects.push_front(edit @pages.at(slot.page).residents, id, proof_only(Int(slot.page)))
   proof count_fits(@objects.class_of, class_index)
-  edit class = @classes[class_index]
-  @spare.objects -= Int(class.object_count >= class.reserve)
-  class.object_count += 1
+  @gain_object(class_index)
   proof @memory.describe(slot.address)
   @contents = proof_only(@contents.with_item_at(Int(id), @memory.contents[slot.address][..size]))
   @homes = proof_only(@homes.with_item_at(Int(id), slot.address))
@@ -321,64 +324,40 @@ inline fn State.remove_object(edit self, class_index: Size, id: Id<Object>, page
   @objects.at(id).serial = @objects.at(id).serial.on_free()
   @objects.unlink(edit @pages.at(page).residents, id)
   @objects.release(id)
-  edit class = @classes[class_index]
-  class.object_count -= 1
-  @spare.objects += Int(class.object_count >= class.reserve)
+  @lose_object(class_index)
 }
 
-// Adds a page with no residents to a class's partly used ones.
-fn State.open_page(edit self, class_index: Size) fails AllocateError {
+// Gives a class that has no partly used page an empty one to fill. That's one of its own draining
+// pages if it has any, and otherwise a new one.
+fn State.open_page(edit self, class_index: Size) -> Id<Page> {
   spec was = (old @classes)[class_index]
   spec is_full = was.draining.size == 0
 
   proved require @is_balanced()
     and class_index < @classes.size
     and @classes[class_index].partial.size == 0
+  proved require not is_full or was.page_count < was.reserved_pages or @spare.pages > 0
   claim never panics
-  claim fails == (is_full and was.page_count >= was.reserved_pages and old @spare.pages == 0)
   claim @spare.objects == old @spare.objects
   claim @spare.pages + pages_tied_by(@classes[class_index]) == old @spare.pages + pages_tied_by(was)
-  claim if fails { identical(self, old self) }
-  claim if fails {
-    if old @spare.settled_pages > 0 { fails :pages_draining } else { fails :out_of_pages }
-  }
-
-  claim if succeeds {
-    opened = Int(@classes[class_index].partial.front)
-    @is_balanced_but(opened, 0)
-      and @is_open(opened, class_index)
-      and @has_moves_begun_of(old self)
-      and every index, class in @classes {
-        class.page_count == (old @classes)[index].page_count + Int(index == class_index and is_full)
-      }
+  claim result == @classes[class_index].partial.front
+  claim @is_balanced_but(Int(result), 0) and @is_open(Int(result), class_index)
+  claim @has_moves_begun_of(old self)
+  claim every index, class in @classes {
+    class.page_count == (old @classes)[index].page_count + Int(index == class_index and is_full)
   }
 
   proof @room_is_vacant(class_index)
   proof @spare_is_bounded(class_index)
   proof @pages.links.describe(draining_chain(class_index))
-  edit class = @classes[class_index]
-  page = if class.draining.first() is some(draining) {
-    if class.settled_pages() >= class.reserved_pages { @spare.settled_pages -= 1 }
-    @pages.unlink(edit class.draining, draining)
+  page = if @classes[class_index].draining.first() is some(draining) {
+    @stop_draining(class_index, draining)
     draining
   } else {
-    if class.page_count >= class.reserved_pages {
-      if @spare.pages == 0 {
-        fail if @spare.settled_pages > 0 { :pages_draining } else { :out_of_pages }
-      }
-
-      @spare.pages -= 1
-      @spare.settled_pages -= 1
-    }
-
-    fresh = @pages.acquire(proof_only(class_index))
-    proof count_fits(@pages.class_of, class_index)
-    class.page_count += 1
-    free_slots = @memory.format(u32(fresh), class.slot_size, class.slots_per_page)
-    @pages.at(fresh) = Page { class: u32(class_index), free_slots }
-    fresh
+    @new_page(class_index)
   }
 
+  edit class = @classes[class_index]
   @pages.push_front(edit class.partial, page, proof_only(partial_chain(class_index)))
   proof @pages.links.describe(partial_chain(class_index))
   prove @classes[class_index].partial.front == page
@@ -389,6 +368,18 @@ fn State.open_page(edit self, class_index: Size) fails AllocateError {
   prove @moves_are_sound()
   prove @is_open(Int(page), class_index)
   prove @is_balanced_but(Int(page), 0)
+  page
+}
+
+// Gives a free page to a class, divided into its slots. The caller puts it in a chain.
+inline fn State.new_page(edit self, class_index: Size) -> Id<Page> {
+  page = @pages.acquire(proof_only(class_index))
+  proof count_fits(@pages.class_of, class_index)
+  @gain_page(class_index)
+  class = @classes[class_index]
+  free_slots = @memory.format(u32(page), class.slot_size, class.slots_per_page)
+  @pages.at(page) = Page { class: u32(class_index), free_slots }
+  page
 }
 
 // Gives up a partly used page, if it has lost its last resident.
@@ -400,11 +391,11 @@ fn State.close_if_empty(edit self, page: Id<Page>) {
 
   if @pages.at(page).residents.size > 0 { return }
 
-  proof @spare_is_bounded(@pages.at(page).class)
-  edit class = @classes[@pages.at(page).class]
-  @pages.unlink(edit class.partial, page)
-  @pages.push_front(edit class.draining, page, proof_only(draining_chain(@pages.at(page).class)))
-  if class.settled_pages() >= class.reserved_pages { @spare.settled_pages += 1 }
+  class_index = @pages.at(page).class
+  proof @spare_is_bounded(class_index)
+  @pages.unlink(edit @classes[class_index].partial, page)
+  @start_draining(class_index, page)
+  proof @one_class_changed(old self, class_index)
   @release_if_drained(page)
 }
 
@@ -420,10 +411,7 @@ fn State.release_if_drained(edit self, page: Id<Page>) {
   if @pages.at(page).residents.size > 0 or @pages.at(page).departures.size > 0 { return }
 
   proof @spare_is_bounded(@pages.at(page).class)
-  edit class = @classes[@pages.at(page).class]
-  @pages.unlink(edit class.draining, page)
-  class.page_count -= 1
-  if class.page_count >= class.reserved_pages { @spare.pages += 1 }
+  @lose_drained_page(@pages.at(page).class, page)
   proof @objects.links.describe(Int(page))
   proof @moves.links.describe(Int(page))
   @pages.release(page)
