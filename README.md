@@ -161,7 +161,7 @@ fn main() {
 That claim can't be proved of a function that calls `allocate` or `free`, since those do panic if a 64-bit counter runs out. Leave it off there, and see "Panics and work" below for what they promise.
 
 ## What's proved
-These hold for any layout, any limits and any order of calls. The claims are in src/heap.stet, and the terms that they use are in src/terms.stet.
+These hold for any layout, any limits and any order of calls. The claims are in src/heap.stet, src/handle.stet and src/theorems.stet, and the terms that they use are in src/terms.stet.
 
 **Your bytes**
 - `bytes` returns what was last written to an object, before, during and after a move. A `write` changes just the bytes that it names.

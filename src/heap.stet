@@ -1,6 +1,6 @@
 // The calls that users make, and what each one promises.
 
-part terms, state, moves, reserves, caps
+part handle, errors, terms, theorems, state, moves, reserves, caps
 part proofs/sound, proofs/balanced, proofs/counts, proofs/usage, proofs/spare
 
 import ./layout { Layout, Tolerance, max_pages_is_enough }
@@ -26,65 +26,6 @@ pub data Limits {
   objects: Capacity,
   // The most bytes that one `free` or `step` copies. An object that's larger moves in slices.
   slice_size: SliceSize,
-}
-
-// Refers to an object wherever it moves. Nothing ties it to one heap, so use it only with the heap
-// that it came from. No two objects get the same index and serial number.
-pub type Handle { index: u32, serial: Serial } where u64(serial) != 0
-
-pub Handle is Equal
-
-// A handle's bytes can be written into an object, to link it to another.
-pub fn Handle.to_bytes(self) -> [u8; 12] {
-  claim never panics
-  claim Handle.from_bytes(result) == self
-
-  var bytes = [u8(0); 12]
-  bytes.store_le32(0, @index)
-  bytes.store_le64(4, u64(@serial))
-  bytes
-}
-
-// Returns none for twelve zeros, which can stand for a missing link. Any other length fails, so
-// that it can't be taken for one.
-pub fn Handle.from_bytes(bytes: [u8]) -> Handle? fails HandleError {
-  claim never panics
-  claim fails == (bytes.size != 12)
-
-  if bytes.size != 12 { fail :wrong_length }
-  serial = bytes.load_le64(4)
-  if serial == 0 { none } else { Handle { index: bytes.load_le32(0), serial: Serial(serial) } }
-}
-
-// Why some bytes couldn't be read as a handle.
-pub table HandleError | reason: Str {
-  wrong_length        | "a handle has exactly 12 bytes"
-}
-
-pub HandleError is Shown {
-  fn text(self) -> Text { @reason }
-}
-
-// Why an allocation or a reserve was refused.
-pub table AllocateError | reason: Str {
-  too_large             | "the object is larger than the largest size class"
-  too_many_objects      | "the heap's limit on objects leaves too few that aren't in use or reserved"
-  out_of_pages          | "the heap has too few pages that aren't in use or reserved"
-  pages_draining        | "the heap has too few spare pages until more of its pending moves finish"
-  at_cap                | "the object's size class is at its cap"
-}
-
-pub AllocateError is Shown {
-  fn text(self) -> Text { @reason }
-}
-
-pub table AccessError | reason: Str {
-  stale_handle        | "the handle refers to no object"
-  out_of_bounds       | "the bytes aren't all inside the object"
-}
-
-pub AccessError is Shown {
-  fn text(self) -> Text { @reason }
 }
 
 // What one class holds now, and how many moves it has ever begun.
@@ -507,57 +448,4 @@ pub fn Heap.room(self, class: Size) -> Size {
   // A pending move holds two slots, but gives one up to an allocation that needs it.
   room = min(objects, slots) - state.object_count
   if state.room_under_cap() is some(allowed) { min(room, allowed) } else { room }
-}
-
-// A call is refused as `:pages_draining` just if steps alone would let it succeed. By the claims of
-// `step`, `later` can be the same heap once its moves have finished.
-pub proof fn draining_is_exact(heap: Heap, later: Heap, class: Size, reserve: Reserve) {
-  require class < heap.layout.classes.size
-  require later.settles_like(heap) and later.pending_moves() == 0
-
-  claim later.refusal(class) == once_drained(heap.refusal(class))
-  claim later.reserve_refusal(class, reserve) == once_drained(heap.reserve_refusal(class, reserve))
-
-  heap.state.spare_is_bounded(class)
-  heap.state.count_room(class)
-  later.state.none_drain()
-}
-
-// With no reserves, refusals go by a class's own cap and by what's free.
-pub proof fn no_reserves_hold_nothing_back(heap: Heap, class: Size) {
-  require class < heap.layout.classes.size
-  require every other in 0..heap.layout.classes.size { heap.reserve_of(other) == 0 }
-
-  claim heap.spare_pages() == heap.free_pages()
-  claim heap.spare_objects() == heap.limits().objects - heap.object_count()
-  claim if heap.is_at_cap(class) {
-    heap.refusal(class) == :at_cap
-  } else if heap.object_count() == heap.limits().objects {
-    heap.refusal(class) == :too_many_objects
-  } else if not heap.is_full(class) or heap.free_pages() > 0 {
-    heap.refusal(class) is none
-  } else if heap.has_draining_page() {
-    heap.refusal(class) == :pages_draining
-  } else {
-    heap.refusal(class) == :out_of_pages
-  }
-
-  heap.state.count_all()
-  heap.state.count_room(class)
-  heap.state.count_unreserved()
-}
-
-// In a heap with the pages that `page_budget` gives for some counts of objects, no reserve above
-// them and no move pending, an allocation that stays within those counts is only refused at a cap.
-pub proof fn budget_is_enough(heap: Heap, counts: [Size], class: Size) {
-  require counts.size == heap.layout.classes.size and class < counts.size
-  require heap.limits().pages >= heap.layout.page_budget(counts)
-    and heap.limits().objects >= counts.sum()
-  require heap.pending_moves() == 0
-  require every index, count in counts { heap.usage(index).objects + Int(index == class) <= count }
-  require every index, count in counts { heap.reserve_of(index) <= count }
-
-  claim heap.is_at_cap(class) or heap.refusal(class) is none
-
-  heap.sums_are_within(counts, class, counts.size)
 }
