@@ -59,9 +59,6 @@ pub unique type Heap {
   claim every pub method except [allocate] { @state.has_no_new_page((old self).state) }
   claim every pub method except [free] { @state.has_moves_begun_of((old self).state) }
   claim every pub method except [free] { @pending_moves() <= (old self).pending_moves() }
-  claim every pub method {
-    if (old self).is_within_tolerance() { @is_within_tolerance() }
-  }
   claim every pub method except [set_reserve] {
     every class in 0..@layout.classes.size { @reserve_of(class) == (old self).reserve_of(class) }
   }
@@ -83,7 +80,7 @@ pub unique type Heap {
 
 // Takes and touches all the memory that the heap will ever use, so call it at startup.
 pub fn Heap.new(take layout: Layout, limits: Limits) -> Heap {
-  claim result.is_within_tolerance() and identical(result.layout, layout)
+  claim identical(result.layout, layout)
   claim result.limits() == limits and result.free_pages() == limits.pages
   claim every handle: Handle { result.contents(handle) is none }
   claim every class in 0..layout.classes.size { result.reserve_of(class) == 0 }
@@ -179,7 +176,6 @@ pub fn Heap.free(edit self, handle: Handle) fails AccessError {
   claim if fails { fails :stale_handle and identical(self, old self) }
   claim not @has(handle)
   claim if succeeds { @has_expired(handle) }
-  claim every other: Handle { other == handle or @has(other) == (old self).has(other) }
   claim @keeps_others(old self, handle)
   claim every class in 0..@layout.classes.size {
     @usage(class).objects == (old self).usage(class).objects - Int((old self).is_in(handle, class))

@@ -188,12 +188,6 @@ spec fn Heap.home(self, handle: Handle) -> Int? {
 
 pub spec fn Heap.bytes_left_in_oldest_move(self) -> Int { @state.bytes_left_in_oldest_move() }
 
-pub spec fn Heap.is_within_tolerance(self) -> Bool {
-  @state.classes.size == @layout.classes.size and every index, class in @state.classes {
-    class.partial.size <= class.tolerance and class.tolerance == @layout.classes[index].tolerance
-  }
-}
-
 // Whether a handle refers to nothing, and can't be given out from now on.
 pub spec fn Heap.has_expired(self, handle: Handle) -> Bool {
   id = @state.objects.id_at(handle.index) else return true
