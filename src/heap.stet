@@ -1,7 +1,7 @@
 // The calls that users make, and what each one promises.
 
 part handle, errors, terms, theorems, state, moves, reserves, caps
-part proofs/sound, proofs/balanced, proofs/counts, proofs/usage, proofs/spare
+part proofs/sound, proofs/balanced, proofs/counts, proofs/usage, proofs/spare, proofs/move_pool
 
 import ./layout { Layout, Tolerance, max_pages_is_enough }
 import ./links { Capacity, Chain, Id, Links, no_chain }

@@ -1,4 +1,5 @@
-// Adding up what a class has in each of its pages.
+// Ways to count a pool's records, by their classes or by their pages, and why they agree. The other
+// proofs build on these.
 
 part of heap
 
@@ -54,98 +55,43 @@ proof fn owned_are_chained(class_of: [Int], chain_of: [Int], pages: [Int], from:
   }
 }
 
-// The first class whose objects can be larger than a slice.
-spec fn first_sliced(layout: Layout, slice_size: Int) -> Int {
-  layout.classes.find_where(class => class.size > slice_size) else layout.classes.size
-}
-
-// The most slots that a page has, in such a class.
-spec fn most_sliced(layout: Layout, slice_size: Int) -> Int {
-  first = first_sliced(layout, slice_size)
-  if first < layout.classes.size { layout.objects_per_page(first) } else { 0 }
-}
-
-spec fn has_enough_moves(
-  layout: Layout,
-  slice_size: Int,
-  pages: Int,
-  objects: Int,
-  moves: Int,
-) -> Bool {
-  opaque
-
-  moves >= objects or 2 * moves + 1 >= pages * most_sliced(layout, slice_size)
-}
-
-// Each pending move has an object of its own and two slots, and so will the next one.
-proof fn State.has_room_to_move(self, mover: Id<Object>, hole: Slot) {
-  require @is_sound() and @is_at_rest(mover) and @contents[Int(mover)].size > @slice_size
-  require @is_hole(hole, @objects.class_of[Int(mover)]) and has_holes(@tallies(), Int(hole.page), 1)
-
-  claim @moves.vacancies > 0
-
-  first = first_sliced(@layout, @slice_size)
-  most = most_sliced(@layout, @slice_size)
-  prove every class in first..@classes.size { @layout.objects_per_page(class) <= most } by {
-    @layout.larger_is_fewer(first, class)
-  }
-
-  prove every id, class in @objects.class_of {
-    class == vacant or @contents[id].size <= @slice_size or first <= class < @classes.size
-  }
-
-  prove every class in @moves.class_of { class == vacant or first <= class < @classes.size }
-  prove owned(@moves.class_of, first, @classes.size) == @queue.size by {
-    all_are_owned(@moves.class_of, first, @classes.size)
-  }
-
-  prove @queue.size < owned(@objects.class_of, first, @classes.size) by {
-    movers_are_owned(
-      @objects.values,
-      @objects.class_of.with_item_at(Int(mover), vacant),
-      first,
-      @classes.size,
-    )
-  }
-
-  prove owned(@objects.class_of, first, @classes.size) < @objects.values.size
-  @all_are_chained(first, @classes.size)
-  @slots_are_few(first, most, Int(hole.page), @pages.values.size)
-}
-
 proof fn all_are_owned(class_of: [Int], from: Int, to: Int) {
   require 0 <= from and every class in class_of { class == vacant or from <= class < to }
 
   claim owned(class_of, from, to) + class_of.count_of(vacant) == class_of.size
 }
 
-proof fn movers_are_owned(objects: [Object], class_of: [Int], from: Int, to: Int) {
-  require objects.size == class_of.size
-  require every id, object in objects { not object.place.is_moving() or from <= class_of[id] < to }
+proof fn one_class(class_of: [Int], class: Int) {
+  require class >= 0
 
-  claim objects.count(object => object.place.is_moving()) <= owned(class_of, from, to)
+  claim owned(class_of, class, class + 1) == class_of.count_of(class)
+  claim class_of.count_of(class) + class_of.count_of(vacant) <= class_of.size
+  claim (class_of.count_of(class) > 0) == class_of.has(class)
+}
 
-  if objects.size > 0 {
-    movers_are_owned(objects[..objects.size - 1], class_of[..class_of.size - 1], from, to)
+proof fn classes_add_up(class_of: [Int], classes: Int) {
+  require classes >= 0
+  decreases classes
+
+  claim range_list(0, classes).sum(class => class_of.count_of(class)) == owned(class_of, 0, classes)
+
+  if classes > 0 { classes_add_up(class_of, classes - 1) }
+}
+
+proof fn counts_agree<T: Exact>(items: [T], is_counted: fn(T) -> Bool, marks: [Int], mark: Int) {
+  require items.size == marks.size
+    and every at, item in items { is_counted(item) == (marks[at] == mark) }
+
+  claim items.count(is_counted) == marks.count_of(mark)
+
+  if items.size > 0 {
+    counts_agree(items[..items.size - 1], is_counted, marks[..marks.size - 1], mark)
   }
 }
 
-proof fn State.slots_are_few(self, first: Int, most: Int, holed: Int, pages: Int) {
-  require @is_sound() and has_holes(@tallies(), holed, 1) and 1 <= pages <= @pages.values.size
-  require 0 <= first and @pages.has(holed) and first <= @pages.class_of[holed]
-  require every class in first..@classes.size { @layout.objects_per_page(class) <= most }
-  decreases pages
+// Id zero is never in use, so a u32 can count all the others.
+proof fn count_fits(class_of: [Int], class: Int) {
+  require class_of.get(0) == vacant and class != vacant
 
-  claim chained(@objects.links.chain_of, @pages.class_of, first, @classes.size, pages)
-      + chained(@moves.links.chain_of, @pages.class_of, first, @classes.size, pages)
-      + Int(holed < pages)
-    <= (pages - 1) * most
-
-  if pages > 1 {
-    @slots_are_few(first, most, holed, pages - 1)
-    chained_step(@objects.links.chain_of, @pages.class_of, first, @classes.size, pages - 1)
-    chained_step(@moves.links.chain_of, @pages.class_of, first, @classes.size, pages - 1)
-    @objects.links.describe(pages - 1)
-    @moves.links.describe(pages - 1)
-  }
+  claim class_of.count_of(class) < class_of.size
 }

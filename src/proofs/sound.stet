@@ -275,10 +275,3 @@ spec fn State.has_written(
     and is_accepted == (0 <= offset <= was.contents[Int(id)].size - bytes.size)
     and (not is_accepted or @contents == was.contents_after(id, offset, bytes))
 }
-
-// Id zero is never in use, so a u32 can count all the others.
-proof fn count_fits(class_of: [Int], class: Int) {
-  require class_of.get(0) == vacant and class != vacant
-
-  claim class_of.count_of(class) < class_of.size
-}

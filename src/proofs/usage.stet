@@ -1,4 +1,5 @@
-// Why a class's counters are those of its real objects and pages, and within its budget.
+// Adds up what a class has in each of its pages, to show that its counters are those of its real
+// objects and pages, and within its budget.
 
 part of heap
 
@@ -59,17 +60,6 @@ proof fn State.objects_are_real(self, class: Int) {
       and @contents.get(id) is some(bytes)
       and @layout.is_class_of(bytes.size, class)
   }, @objects.class_of, class)
-}
-
-proof fn counts_agree<T: Exact>(items: [T], is_counted: fn(T) -> Bool, marks: [Int], mark: Int) {
-  require items.size == marks.size
-    and every at, item in items { is_counted(item) == (marks[at] == mark) }
-
-  claim items.count(is_counted) == marks.count_of(mark)
-
-  if items.size > 0 {
-    counts_agree(items[..items.size - 1], is_counted, marks[..marks.size - 1], mark)
-  }
 }
 
 // What one page adds to its class's counts.
@@ -137,14 +127,6 @@ proof fn State.count_class(self, index: Int) {
   }
 }
 
-proof fn one_class(class_of: [Int], class: Int) {
-  require class >= 0
-
-  claim owned(class_of, class, class + 1) == class_of.count_of(class)
-  claim class_of.count_of(class) + class_of.count_of(vacant) <= class_of.size
-  claim (class_of.count_of(class) > 0) == class_of.has(class)
-}
-
 // A class has room for another object just if it has a page that's partly used or draining.
 proof fn State.count_room(self, index: Int) {
   require @is_balanced() and 0 <= index < @classes.size
@@ -168,15 +150,6 @@ proof fn most_objects(fills: [Int], per_page: Int) {
   claim if partial == 0 { fills.sum() == fills.size * per_page }
 
   if fills.size > 0 { most_objects(fills[..fills.size - 1], per_page) }
-}
-
-proof fn classes_add_up(class_of: [Int], classes: Int) {
-  require classes >= 0
-  decreases classes
-
-  claim range_list(0, classes).sum(class => class_of.count_of(class)) == owned(class_of, 0, classes)
-
-  if classes > 0 { classes_add_up(class_of, classes - 1) }
 }
 
 // Each page, object and move is either vacant or counted by one class.
