@@ -1,11 +1,11 @@
 // Slow views of a heap's insides, for any test.
 
-// An object's page, and its offset there. A moving object's home is where it's going.
-pub data Home { page: Int, offset: Int }
+// An object's page, and its offset there. For a moving object, that's where it's going.
+pub data Location { page: Int, offset: Int }
 
-pub fn home_of(heap: Heap, handle: Handle) -> Home {
-  slot = heap.state.home(heap.state.find(handle) else panic("the object is missing"))
-  Home { page: Int(slot.page), offset: slot.address - heap.state.page_start(slot.page) }
+pub fn location_of(heap: Heap, handle: Handle) -> Location {
+  slot = heap.state.slot_of(heap.state.find(handle) else panic("the object is missing"))
+  Location { page: Int(slot.page), offset: slot.address - heap.state.page_start(slot.page) }
 }
 
 pub fn bytes_left_to_copy(heap: Heap, handle: Handle) -> Int {
@@ -16,7 +16,7 @@ pub fn bytes_left_to_copy(heap: Heap, handle: Handle) -> Int {
 
 fn State.page_start(self, page: Id<Page>) -> Int { (Int(page) - 1) * @memory.page_size }
 
-fn State.home(self, id: Id<Object>) -> Slot {
+fn State.slot_of(self, id: Id<Object>) -> Slot {
   @slot_at(if @move_of(id) is some(move) { @moves.at(move).target } else { @extent(id).address })
 }
 
@@ -62,10 +62,11 @@ pub fn audit(heap: Heap) {
 fn audit_page(state: State, id: Id<Page>) {
   page = state.pages.at(id)
   class = state.classes[page.class]
-  homes = pool.members(state.objects.links, page.residents).map(object => state.home(object))
+  resident_slots =
+    pool.members(state.objects.links, page.residents).map(object => state.slot_of(object))
   leavers =
     pool.members(state.moves.links, page.departures).map(move => state.moves.at(move).object)
-  taken = homes + leavers.map(object => state.slot_at(state.extent(object).address))
+  taken = resident_slots + leavers.map(object => state.slot_at(state.extent(object).address))
   expect not taken.is_empty() and taken.all(slot => slot.page == id)
 
   var offsets = taken.map(slot => slot.address - state.page_start(id))

@@ -150,8 +150,8 @@ pub fn Heap.allocate(edit self, size: Size) -> Handle fails AllocateError {
 
   class_index = @layout.class_of(size) else fail :too_large
   proof {
-    @state.count_all()
-    @state.count_room(class_index)
+    @state.classes_and_vacancies_add_up()
+    @state.room_is_in_unfilled_pages(class_index)
     @layout.pages_to_hold_is_fewest(class_index, @reserve_of(class_index))
     prove every class in 0..@layout.classes.size {
       @layout.is_class_of(size, class) == (class == class_index)
@@ -305,7 +305,7 @@ pub fn Heap.usage(self, class: Size) -> Usage {
 
   proof {
     @state.objects_are_real(class)
-    @state.count_class(class)
+    @state.class_counters_are_real(class)
     max_pages_is_enough(@layout, class, @state.classes[class].object_count, fills)
   }
 
@@ -325,7 +325,7 @@ pub fn Heap.free_pages(self) -> Size {
   claim never panics
   claim result + @state.classes.sum(class => Int(class.page_count)) == @limits().pages
 
-  proof @state.count_all()
+  proof @state.classes_and_vacancies_add_up()
   @state.pages.vacancies
 }
 
@@ -411,7 +411,7 @@ pub fn Heap.spare_pages(self) -> Size {
   claim result + range_list(0, @layout.classes.size).sum(class => @tied_pages(class))
     == @limits().pages
 
-  proof @count_tied()
+  proof @tied_sums_agree()
   @state.spare.pages
 }
 
@@ -421,7 +421,7 @@ pub fn Heap.spare_objects(self) -> Size {
   claim result + range_list(0, @layout.classes.size).sum(class => @tied_objects(class))
     == @limits().objects
 
-  proof @count_tied()
+  proof @tied_sums_agree()
   @state.spare.objects
 }
 
@@ -436,7 +436,7 @@ pub fn Heap.room(self, class: Size) -> Size {
 
   proof @layout.pages_to_hold_is_fewest(class, @reserve_of(class))
   proof @state.spare_is_bounded(class)
-  proof @state.count_room(class)
+  proof @state.room_is_in_unfilled_pages(class)
   state = @state.classes[class]
   objects = @spare_objects() + state.tied_objects()
   slots = (@spare_pages() + state.tied_pages()) * state.slots_per_page

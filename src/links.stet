@@ -58,7 +58,7 @@ pub inline fn Links.push_front(edit self, edit chain: Chain<T>, id: Id<T>, numbe
   proved require @can_join(chain, id, number)
   claim never panics
   claim chain.size == old chain.size + 1
-  claim @has_moved(old self, id, number) and @chains == (old @chains).with_item_at(number, chain)
+  claim @has_relinked(old self, id, number) and @chains == (old @chains).with_item_at(number, chain)
 
   proof @chain_has_room(id, number)
   @positions = proof_only(@shifted(number, 0, 1).with_item_at(u32(id), 0))
@@ -75,7 +75,7 @@ pub inline fn Links.push_back(edit self, edit chain: Chain<T>, id: Id<T>, number
   proved require @can_join(chain, id, number)
   claim never panics
   claim chain.size == old chain.size + 1
-  claim @has_moved(old self, id, number) and @chains == (old @chains).with_item_at(number, chain)
+  claim @has_relinked(old self, id, number) and @chains == (old @chains).with_item_at(number, chain)
 
   proof @chain_has_room(id, number)
   @positions = proof_only(@positions.with_item_at(u32(id), Int(chain.size)))
@@ -94,7 +94,8 @@ pub inline fn Links.unlink(edit self, edit chain: Chain<T>, id: Id<T>) {
   proved require @can_leave(chain, id)
   claim never panics
   claim chain.size == old chain.size - 1
-  claim @has_moved(old self, id, no_chain) and @chains == (old @chains).with_item_at(number, chain)
+  claim @has_relinked(old self, id, no_chain)
+    and @chains == (old @chains).with_item_at(number, chain)
 
   @positions = proof_only(@shifted(number, @positions[u32(id)] + 1, -1))
   Link { previous, next } = @by_id[u32(id)]
@@ -112,7 +113,9 @@ pub inline fn Links.set_next(edit self, id: Id<T>, next: Id<T>) {
   proved require @chain_of.get(u32(id)) == no_chain
   claim never panics
   claim @by_id[u32(id)].next == next
-  claim @has_moved(old self, id, no_chain) and @chain_of == old @chain_of and @chains == old @chains
+  claim @has_relinked(old self, id, no_chain)
+    and @chain_of == old @chain_of
+    and @chains == old @chains
 
   @by_id[u32(id)].next = next
 }
@@ -135,7 +138,7 @@ pub spec fn Links.can_leave(self, chain: Chain<T>, id: Id<T>) -> Bool {
 }
 
 // Only this id has changed chains, and the others that are in none still have their links.
-pub spec fn Links.has_moved(self, was: Links<T>, id: Id<T>, number: Int) -> Bool {
+pub spec fn Links.has_relinked(self, was: Links<T>, id: Id<T>, number: Int) -> Bool {
   u32(id) < was.by_id.size
     and @by_id.size == was.by_id.size
     and @chain_of == was.chain_of.with_item_at(u32(id), number)

@@ -54,7 +54,7 @@ inline fn State.fill_hole(edit self, class_index: Size, hole: Slot) {
   claim @is_balanced() and @has_serials_of(old self, except: nobody) and @has_no_new_page(old self)
   claim @has_begun(old self, class_index, 1) and @has_moved_one(old self, class_index)
 
-  @count_move(class_index)
+  @record_move_begun(class_index)
   proof @pages.links.describe(partial_chain(class_index))
   designated = @classes[class_index].partial.last()
     else panic("a class at its tolerance has a partly used page")
@@ -105,7 +105,7 @@ inline fn State.send(edit self, mover: Id<Object>, from: Id<Page>, hole: Slot) {
   }
 }
 
-inline fn State.count_move(edit self, class_index: Size) {
+inline fn State.record_move_begun(edit self, class_index: Size) {
   proved require @is_sound() and class_index < @classes.size
   claim never panics except [counter_is_full]
   claim @is_sound() and @has_begun(old self, class_index, 1)
@@ -166,7 +166,7 @@ fn State.begin_move(edit self, object: Id<Object>, size: u32, source: Slot, targ
 
   edit page = @pages.at(source.page)
   @moves.push_front(edit page.departures, id, proof_only(Int(source.page)))
-  proof count_fits(@moves.class_of, page.class)
+  proof count_is_below_size(@moves.class_of, page.class)
   @classes[page.class].pending_moves += 1
   @copy_slice(id)
 }

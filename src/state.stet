@@ -301,7 +301,7 @@ inline fn State.add_object(edit self, class_index: Size, size: Size, slot: Slot)
   @objects.at(id) = Object { serial, place: Place.at(slot.address, size) }
   if is_large(size) { @large_sizes[u32(id)] = u32(size) }
   @objects.push_front(edit @pages.at(slot.page).residents, id, proof_only(Int(slot.page)))
-  proof count_fits(@objects.class_of, class_index)
+  proof count_is_below_size(@objects.class_of, class_index)
   @gain_object(class_index)
   proof @memory.describe(slot.address)
   @contents = proof_only(@contents.with_item_at(Int(id), @memory.contents[slot.address][..size]))
@@ -374,7 +374,7 @@ fn State.open_page(edit self, class_index: Size) -> Id<Page> {
 // Gives a free page to a class, divided into its slots. The caller puts it in a chain.
 inline fn State.new_page(edit self, class_index: Size) -> Id<Page> {
   page = @pages.acquire(proof_only(class_index))
-  proof count_fits(@pages.class_of, class_index)
+  proof count_is_below_size(@pages.class_of, class_index)
   @gain_page(class_index)
   class = @classes[class_index]
   free_slots = @memory.format(u32(page), class.slot_size, class.slots_per_page)

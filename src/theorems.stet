@@ -12,7 +12,7 @@ pub proof fn draining_is_exact(heap: Heap, later: Heap, class: Size, reserve: Re
   claim later.reserve_refusal(class, reserve) == once_drained(heap.reserve_refusal(class, reserve))
 
   heap.state.spare_is_bounded(class)
-  heap.state.count_room(class)
+  heap.state.room_is_in_unfilled_pages(class)
   later.state.none_drain()
 }
 
@@ -35,9 +35,9 @@ pub proof fn no_reserves_hold_nothing_back(heap: Heap, class: Size) {
     heap.refusal(class) == :out_of_pages
   }
 
-  heap.state.count_all()
-  heap.state.count_room(class)
-  heap.state.count_unreserved()
+  heap.state.classes_and_vacancies_add_up()
+  heap.state.room_is_in_unfilled_pages(class)
+  heap.state.only_usage_is_tied_up()
 }
 
 // In a heap with the pages that `page_budget` gives for some counts of objects, no reserve above

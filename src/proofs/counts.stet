@@ -61,7 +61,7 @@ proof fn all_are_owned(class_of: [Int], from: Int, to: Int) {
   claim owned(class_of, from, to) + class_of.count_of(vacant) == class_of.size
 }
 
-proof fn one_class(class_of: [Int], class: Int) {
+proof fn owned_by_one_class(class_of: [Int], class: Int) {
   require class >= 0
 
   claim owned(class_of, class, class + 1) == class_of.count_of(class)
@@ -90,7 +90,7 @@ proof fn counts_agree<T: Exact>(items: [T], is_counted: fn(T) -> Bool, marks: [I
 }
 
 // Id zero is never in use, so a u32 can count all the others.
-proof fn count_fits(class_of: [Int], class: Int) {
+proof fn count_is_below_size(class_of: [Int], class: Int) {
   require class_of.get(0) == vacant and class != vacant
 
   claim class_of.count_of(class) < class_of.size

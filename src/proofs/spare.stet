@@ -46,7 +46,7 @@ proof fn State.room_is_vacant(self, index: Int) {
   claim @spare.objects + objects_tied_by(class) - class.object_count <= @objects.vacancies
   claim @spare.pages + pages_tied_by(class) - class.page_count <= @pages.vacancies
 
-  @count_all()
+  @classes_and_vacancies_add_up()
   sums_differ(@classes, other => Int(other.object_count), objects_tied_by, index)
   sums_differ(@classes, other => Int(other.page_count), pages_tied_by, index)
 }
@@ -80,12 +80,15 @@ proof fn State.none_drain(self) {
 
   claim @spare.pages == @spare.settled_pages
 
-  prove every index, class in @classes { class.draining.size == 0 } by { @count_class(index) }
+  prove every index, class in @classes { class.draining.size == 0 } by {
+    @class_counters_are_real(index)
+  }
 
   sum_same(@classes, pages_tied_by, settled_pages_tied_by)
 }
 
-proof fn State.count_unreserved(self) {
+// With no reserves, each class ties up just what it has.
+proof fn State.only_usage_is_tied_up(self) {
   require @is_balanced() and every class in @classes { class.reserve == 0 }
 
   claim @classes.sum(objects_tied_by) == @classes.sum(class => Int(class.object_count))
@@ -97,7 +100,7 @@ proof fn State.count_unreserved(self) {
   sum_same(@classes, objects_tied_by, class => Int(class.object_count))
   sum_same(@classes, pages_tied_by, class => Int(class.page_count))
   if @classes.find_where(class => class.draining.size > 0) is some(index) {
-    @count_class(index)
+    @class_counters_are_real(index)
     sums_differ(@classes, settled_pages_tied_by, pages_tied_by, index)
   } else {
     sum_same(@classes, pages_tied_by, settled_pages_tied_by)
@@ -112,7 +115,7 @@ proof fn sums_differ(classes: [Class], low: fn(Class) -> Int, high: fn(Class) ->
 }
 
 // The heap's terms add up the same counts that the running totals follow.
-proof fn Heap.count_tied(self) {
+proof fn Heap.tied_sums_agree(self) {
   spec all = range_list(0, @layout.classes.size)
 
   claim all.sum(class => @tied_objects(class)) == @state.classes.sum(objects_tied_by)

@@ -63,7 +63,7 @@ proof fn State.objects_are_real(self, class: Int) {
 }
 
 // What one page adds to its class's counts.
-proof fn State.count_page(self, class: Int, page: Int) {
+proof fn State.page_is_filed_by_fill(self, class: Int, page: Int) {
   require @is_balanced() and 0 <= class < @classes.size and 0 < page < @pages.values.size
 
   spec fill = @objects_in(page)
@@ -79,7 +79,7 @@ proof fn State.count_page(self, class: Int, page: Int) {
   @residents_are_real(page)
 }
 
-proof fn State.count_pages(self, class: Int, pages: Int) {
+proof fn State.first_pages_add_up(self, class: Int, pages: Int) {
   require @is_balanced() and 0 <= class < @classes.size and 1 <= pages <= @pages.values.size
   decreases pages
 
@@ -95,14 +95,14 @@ proof fn State.count_pages(self, class: Int, pages: Int) {
   claim draining <= chained(@moves.links.chain_of, @pages.class_of, class, class + 1, pages)
 
   if pages > 1 {
-    @count_pages(class, pages - 1)
-    @count_page(class, pages - 1)
+    @first_pages_add_up(class, pages - 1)
+    @page_is_filed_by_fill(class, pages - 1)
     chained_step(@objects.links.chain_of, @pages.class_of, class, class + 1, pages - 1)
     chained_step(@moves.links.chain_of, @pages.class_of, class, class + 1, pages - 1)
   }
 }
 
-proof fn State.count_class(self, index: Int) {
+proof fn State.class_counters_are_real(self, index: Int) {
   require @is_balanced() and 0 <= index < @classes.size
 
   spec class = @classes[index]
@@ -116,19 +116,19 @@ proof fn State.count_class(self, index: Int) {
   claim class.draining.size <= class.pending_moves <= @queue.size
   claim if class.object_count == 0 { class.pending_moves == 0 }
 
-  @count_pages(index, @pages.values.size)
+  @first_pages_add_up(index, @pages.values.size)
   @all_are_chained(index, index + 1)
   @pages.links.describe(partial_chain(index))
   @pages.links.describe(draining_chain(index))
-  one_class(@objects.class_of, index)
-  one_class(@moves.class_of, index)
+  owned_by_one_class(@objects.class_of, index)
+  owned_by_one_class(@moves.class_of, index)
   prove every id, owner in @moves.class_of {
     owner == vacant or @objects.class_of.get(u32(@moves.values[id].object)) == owner
   }
 }
 
 // A class has room for another object just if it has a page that's partly used or draining.
-proof fn State.count_room(self, index: Int) {
+proof fn State.room_is_in_unfilled_pages(self, index: Int) {
   require @is_balanced() and 0 <= index < @classes.size
 
   spec class = @classes[index]
@@ -137,7 +137,7 @@ proof fn State.count_room(self, index: Int) {
   claim class.object_count <= slots
   claim (class.object_count == slots) == (class.partial.size == 0 and class.draining.size == 0)
 
-  @count_class(index)
+  @class_counters_are_real(index)
   most_objects(@fills(index, @pages.values.size), @layout.objects_per_page(index))
 }
 
@@ -152,8 +152,8 @@ proof fn most_objects(fills: [Int], per_page: Int) {
   if fills.size > 0 { most_objects(fills[..fills.size - 1], per_page) }
 }
 
-// Each page, object and move is either vacant or counted by one class.
-proof fn State.count_all(self) {
+// Each page and each object is either vacant or counted by one class.
+proof fn State.classes_and_vacancies_add_up(self) {
   require @is_sound()
 
   claim @classes.sum(class => Int(class.page_count)) + @pages.vacancies + 1 == @pages.values.size

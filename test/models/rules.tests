@@ -4,7 +4,7 @@
 
 import compactfit { AllocateError, Handle, Heap, Layout, Limits, SizeClass }
 import random
-import /src/heap { Home, are_same, audit, bytes_left_to_copy, home_of }
+import /src/heap { Location, are_same, audit, bytes_left_to_copy, location_of }
 import ../support/helpers { refusal }
 
 const page_size = 48
@@ -152,16 +152,16 @@ fn Trial.set_cap(edit self, class: ClassIndex, count: Count?) {
 }
 
 fn Trial.expect_same_objects(self, before: Trial) {
-  expect @homes() == before.homes() and @left_to_copy() == before.left_to_copy()
+  expect @locations() == before.locations() and @left_to_copy() == before.left_to_copy()
   for class in 0..5 { expect @heap.usage(class) == before.heap.usage(class) }
 }
 
 fn Trial.free(edit self, handle: Handle) {
   size = @contents.get(handle)?.size else panic("only live objects are picked")
   class = class_of(size) else panic("a live object has a class")
-  before = @homes()
-  page = home_of(@heap, handle).page
-  fill = before.count((_, home) => home.page == page)
+  before = @locations()
+  page = location_of(@heap, handle).page
+  fill = before.count((_, location) => location.page == page)
   partial = @fills(class).count(each => each < per_page(class))
   would_exceed = fill == per_page(class) and fill > 1 and partial + 1 > @setup.tolerances[class]
   moves_before = @heap.usage(class).moves_begun
@@ -171,13 +171,13 @@ fn Trial.free(edit self, handle: Handle) {
   _ = @contents.swap_remove(handle)
   @freed.add(handle)
 
-  expect @homes().count((other, home) => before.get(other) != home) == Int(would_exceed)
+  expect @locations().count((other, location) => before.get(other) != location) == Int(would_exceed)
   expect @heap.usage(class).moves_begun == moves_before + Int(would_exceed)
   expect not @heap.has(handle)
 
   // The object that moves gets one slice, and no other move gets any.
   for other, content in @contents {
-    is_mover = before.get(other) != home_of(@heap, other)
+    is_mover = before.get(other) != location_of(@heap, other)
     left = if is_mover { max(content.size - @setup.slice_size, 0) } else { left_before.get(other) }
     expect left == bytes_left_to_copy(@heap, other)
   }
@@ -192,12 +192,12 @@ fn Trial.write(edit self, handle: Handle, from: u8, to: u8) {
 }
 
 fn Trial.step(edit self) {
-  before = @homes()
+  before = @locations()
   left = @left_to_copy().values().sum()
   @heap.step()
   copied = left - @left_to_copy().values().sum()
   expect min(left, 1) <= copied <= @setup.slice_size
-  expect @homes() == before
+  expect @locations() == before
 }
 
 fn Trial.check_rules(self) {
@@ -234,19 +234,19 @@ fn allocations_in_a_row(take scratch: Heap, class: Size) -> Int {
   }
 }
 
-fn Trial.homes(self) -> Map<Handle, Home> {
-  Map.of(@contents.keys(), handle => (handle, home_of(@heap, handle)))
+fn Trial.locations(self) -> Map<Handle, Location> {
+  Map.of(@contents.keys(), handle => (handle, location_of(@heap, handle)))
 }
 
 fn Trial.left_to_copy(self) -> Map<Handle, Int> {
   Map.of(@contents.keys(), handle => (handle, bytes_left_to_copy(@heap, handle)))
 }
 
-// The number of objects in each page that's home to some of a class's objects.
+// The number of objects in each page that has some of a class's objects.
 fn Trial.fills(self, class: Size) -> List<Int> {
   var by_page = Map<Int, Int>()
   for handle, content in @contents {
-    if class_of(content.size) == class { by_page.increment(home_of(@heap, handle).page) }
+    if class_of(content.size) == class { by_page.increment(location_of(@heap, handle).page) }
   }
 
   by_page.values()
