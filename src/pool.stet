@@ -69,6 +69,8 @@ pub inline fn Pool.acquire(edit self, class: ProofOnly<Int>) -> Id<T> {
   claim @vacancies == old @vacancies - 1
   claim identical(@values, old @values) and identical(@links, old @links)
 
+  // This can't happen, but a build without proofs doesn't know that. The test here costs it less
+  // than the guard on `@vacancies -= 1` that it removes.
   if @vacancies == 0 { panic("a caller makes sure that the pool has a vacancy") }
   id = @first_vacant
   @first_vacant = @links.by_id[u32(id)].next
