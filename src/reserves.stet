@@ -67,6 +67,13 @@ inline fn State.gain_page(edit self, class_index: Size) {
 
 // The class keeps the page for now, but loses it as a settled one.
 inline fn State.start_draining(edit self, class_index: Size, page: Id<Page>) {
+  proved require class_index < @classes.size and @pages.has(Int(page))
+  proved require @pages.links.can_join(
+    @classes[class_index].draining,
+    page,
+    draining_chain(class_index),
+  )
+
   edit class = @classes[class_index]
   @pages.push_front(edit class.draining, page, proof_only(draining_chain(class_index)))
   if class.next_settled_page_is_spare() { @spare.settled_pages += 1 }

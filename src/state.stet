@@ -373,6 +373,8 @@ fn State.open_page(edit self, class_index: Size) -> Id<Page> {
 
 // Gives a free page to a class, divided into its slots. The caller puts it in a chain.
 inline fn State.new_page(edit self, class_index: Size) -> Id<Page> {
+  proved require @is_balanced() and class_index < @classes.size and @pages.vacancies > 0
+
   page = @pages.acquire(proof_only(class_index))
   proof count_is_below_size(@pages.class_of, class_index)
   @gain_page(class_index)
