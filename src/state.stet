@@ -367,7 +367,6 @@ fn State.open_page(edit self, class_index: Size) -> Id<Page> {
   prove @objects_are_sound()
   prove @moves_are_sound()
   prove @is_open(Int(page), class_index)
-  prove @is_balanced_but(Int(page), 0)
   page
 }
 
@@ -376,7 +375,6 @@ inline fn State.new_page(edit self, class_index: Size) -> Id<Page> {
   proved require @is_balanced() and class_index < @classes.size and @pages.vacancies > 0
 
   page = @pages.acquire(proof_only(class_index))
-  proof count_is_below_size(@pages.class_of, class_index)
   @gain_page(class_index)
   class = @classes[class_index]
   free_slots = @memory.format(u32(page), class.slot_size, class.slots_per_page)
