@@ -21,7 +21,7 @@ None.
 15. No bytes that I read as a handle, of any length, make the program panic. Any length but 12 is refused with an error, and never looks like a missing link.
 
 ## Other rules
-- Classes are listed from smallest to largest. Class and page sizes are from 4 bytes to just under 4 GiB, and no object spans pages.
+- Class and page sizes are from 4 bytes to just under 4 GiB, and no object spans pages.
 - An object has exactly the size that was asked for, which may be zero. A write past that is refused, even if its slot has room.
 - Slots are packed end to end, with no padding for alignment.
 - A handle's 12 bytes don't say which of two objects is older.

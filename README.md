@@ -1,8 +1,18 @@
 # compactfit
 
-A real-time allocator whose memory use follows from its counts of objects. It uses the compact-fit method: pages are divided among size classes, objects are reached through handles, and each class has a *tolerance*, which is the most partly used pages that it may have. When a free would exceed that, one object moves into the hole.
+compactfit is a memory allocator for Stet programs that run for a long time and can't afford to pause, such as controllers. You say how many objects of each size you'll have at once, and it tells you how much memory that needs, however long you go on allocating and freeing. It takes all of that memory at startup, and after that no call does more work because the heap is larger, fuller or older.
 
-Add it with `stet add DIR local/compactfit`, where DIR is this folder.
+Its rules on your bytes, its counts of pages and its refusals are [proved](#whats-proved). Its ceiling on work, its figures in bytes and its choice of which object moves are [only tested](#whats-only-tested).
+
+## Getting started
+Run these commands in an empty folder, with this package's folder in place of DIR. In a project that you already have, leave out the first.
+
+```sh
+echo 'stet 2' > package.stet
+stet add DIR local/compactfit
+```
+
+Then save this as main.stet, and run `stet run main.stet`:
 
 ```stet
 import local/compactfit { Heap, Layout, Limits, SizeClass }
@@ -25,7 +35,13 @@ fn main() {
 }
 ```
 
-demo/main.stet is a longer program, which spreads its steps over a controller's ticks. Build it with `stet build demo/main.stet -o tmp/demo`.
+It prints `still here` and then `1 page`.
+
+A heap's memory is divided into *pages*, which here have 4,096 bytes. A *layout* lists the *size classes* from smallest to largest, and each page in use holds the objects of one class. You reach an object through its *handle*, because the heap may move it.
+
+Each class has a *tolerance*, which is the most partly used pages that it may have, and is one unless you give another. When a free would exceed that, one object moves into the hole. This is the compact-fit method. An object that's larger than `slice_size` moves one *slice* at a time, so call `step()` when you have time to spare. You can read and write it throughout.
+
+demo/main.stet is a longer program, which spreads its steps over a controller's ticks. Run it from this folder with `stet run demo/main.stet`.
 
 ## Calls
 | Call | What it does | The most that it copies |
@@ -41,33 +57,17 @@ demo/main.stet is a longer program, which spreads its steps over a controller's 
 | `spare_pages()`, `spare_objects()` | Say what's neither in use nor reserved. | Nothing |
 | `room(class)` | Says exactly how many allocations in a class would now succeed in a row. | Nothing |
 
-None of these has a loop or asks the system for memory. `Layout.new` and `Heap.new` take and touch all of it, so call those at startup. A handle belongs to the heap that it came from, and `handle.to_bytes()` and `Handle.from_bytes` let you store one inside an object, in exactly 12 bytes. Twelve zeros read as `none`, which can stand for a missing link. Any other length fails with `:wrong_length`, a `HandleError`, so pass just the link's own bytes, as in `Handle.from_bytes(heap.bytes(node)[4..16])`.
+None of these has a loop or asks the system for memory. `Layout.new` and `Heap.new` take and touch all of it, so call those at startup.
 
-**A heap can't be copied,** and nor can a record that holds one, so a program that uses a heap after moving it doesn't compile. You can move it, keep it in a record, return it, lend it with `edit`, and share it among cores through a `locked port`, as test/cores.stet does. Layouts and handles can be copied. Stet makes one exception, for a test that writes `copy heap`.
+A handle belongs to the heap that it came from, and another heap may take it for one of its own. Once its object is freed, `free`, `bytes` and `write` refuse it as `:stale_handle`. A write that doesn't fit its object is refused as `:out_of_bounds`.
 
-## How much memory it takes
+**A heap can't be copied,** and nor can a record that holds one, so a program that uses a heap after moving it doesn't compile. You can move it, keep it in a record, return it, lend it with `edit`, and share it among cores through a `locked port`, as test/cores.stet does. Stet makes one exception, for a test that writes `copy heap`. Layouts and handles can be copied.
+
+## How many pages you need
 Take a class with n objects, p slots to a page and tolerance k, and let j be the smaller of k and n.
 - **With no move pending,** it uses at most j + ⌊(n − j) / p⌋ pages. That's `layout.max_pages(class, n)`, and `layout.page_budget(counts)` adds it up over the classes. With the default tolerance of one, it uses exactly ⌈n / p⌉.
 - **An object that's larger than `slice_size` moves in slices.** The free copies the first, and you call `step()` for each of the rest. Until then the move can hold one extra page, which is *draining* and isn't counted as partly used. If another class needs that page, its allocation fails with `:pages_draining`, and succeeds after enough steps, unless the page will go back to a reserve.
 - **Even if you never call `step()`,** a class uses at most ⌈m / p⌉ pages, where m is the most objects that it has had at once.
-
-Beside its pages, a heap keeps:
-- **24 bytes for each object** that its limits allow. If a class is larger than a slice, add up to 48, and if one is 65,534 bytes or larger, add 4.
-- **44 bytes for each page.**
-- **96 bytes for each class,** of which 16 are in the layout. Your own list of classes takes 16 more for each, while you keep it.
-- **The layout's table,** which has 4 bytes for each size up to the largest class, in steps of the largest power of two that divides every class's size. So a single odd size makes the table four times as large as the largest class.
-
-**The table is held twice if you keep a layout of your own,** and so are the layout's 16 bytes for each class. Stet copies a layout without a warning, and these are the likely places:
-- At `Heap.new`, if you use your layout afterward, or if it's a `const` or a parameter without `take`. To avoid that, write `Heap.new(take layout, limits)`, which makes each of those an error, and ask `heap.layout` from then on.
-- At `layout = heap.layout`, if you use that name after a call that changes the heap. That copy can come long after startup, so write `heap.layout.class_of(size)` in full each time.
-
-`stet check FILE FUNCTION --copies` shows both. With one object, and one page of the largest class's size:
-
-| Classes | Page | Table | For the classes | In all |
-|-|-:|-:|-:|-:|
-| One of 100,000,001 bytes | 100 MB | 400 MB | | 500 MB |
-| The same, with the table held twice | 100 MB | 800 MB | | 900 MB |
-| A million, of 4, 8, 12 and so on up to 4,000,000 bytes | 4 MB | 4 MB | 96 MB | 104 MB |
 
 ## Reserves
 A page budget only holds while every class keeps to its count. To protect a class from the others, give it a *reserve*. While it has fewer objects than that, its allocations succeed, even if you never call `step()`. Size the heap for the reserves, and add some spare room for the classes to share:
@@ -131,6 +131,30 @@ An allocation or a reserve is refused if it would take either spare count below 
 3. `:too_many_objects`, if there are too few spare objects.
 4. `:pages_draining`, if the same call would succeed once steps had finished every pending move.
 5. `:out_of_pages`.
+
+## Links between objects
+To link one object to another, write `handle.to_bytes()` into it, which takes exactly 12 bytes, and read it back with `Handle.from_bytes`. Twelve zeros read as `none`, which can stand for a missing link. Any other length fails with `:wrong_length`, a `HandleError`, so pass just the link's own bytes, as in `Handle.from_bytes(heap.bytes(node)[4..16])`.
+
+**Write a new object's links before you read them,** even those that are missing. Its old bytes can be a live handle, so following a link that you never wrote could change or free an unrelated object.
+
+## How much memory it takes
+Most of a heap's memory is usually its pages. Beside those, it keeps:
+- **24 bytes for each object** that its limits allow. If a class is larger than a slice, add up to 48, and if one is 65,534 bytes or larger, add 4.
+- **44 bytes for each page.**
+- **96 bytes for each class,** of which 16 are in the layout. Your own list of classes takes 16 more for each, while you keep it.
+- **The layout's table,** which has 4 bytes for each size up to the largest class, in steps of the largest power of two that divides every class's size. So a single odd size makes the table four times as large as the largest class.
+
+**The table is held twice if you keep a layout of your own,** and so are the layout's 16 bytes for each class. Stet copies a layout without a warning, and these are the likely places:
+- At `Heap.new`, if you use your layout afterward, or if it's a `const` or a parameter without `take`. To avoid that, write `Heap.new(take layout, limits)`, which makes each of those an error, and ask `heap.layout` from then on.
+- At `layout = heap.layout`, if you use that name after a call that changes the heap. That copy can come long after startup, so write `heap.layout.class_of(size)` in full each time.
+
+`stet check FILE FUNCTION --copies` shows both. With one object, and one page of the largest class's size:
+
+| Classes | Page | Table | For the classes | In all |
+|-|-:|-:|-:|-:|
+| One of 100,000,001 bytes | 100 MB | 400 MB | | 500 MB |
+| The same, with the table held twice | 100 MB | 800 MB | | 900 MB |
+| A million, of 4, 8, 12 and so on up to 4,000,000 bytes | 4 MB | 4 MB | 96 MB | 104 MB |
 
 ## In a program that mustn't panic
 **A file that says `must not panic` can't be released if it calls `allocate`, `free`, `bytes`, `write` or `step`,** or `Heap.new`. Stet reports that each may panic. That line needs a proof of each guard inside this package, and doesn't accept the claims that `bytes`, `write` and `step` never panic.
@@ -211,14 +235,15 @@ These hold for any layout, any limits and any order of calls. The claims are in 
 
 The proofs stop at startup: `Layout.new` and `Heap.new` are proved to give a valid layout and an empty heap if they return, but panic if the machine hasn't the memory. A size, tolerance or limit that's outside its type's range panics in the caller, and so does asking a layout about a class that it doesn't have. `page_budget` and `pages_to_reserve` panic unless they're given one count for each class, or if their total overflows an Int, which takes counts far beyond any heap's. Nothing stops a handle from another heap, or a made-up one, from matching a live object.
 
-The proofs are in layers. src/links.stet, src/pool.stet and src/memory.stet each keep their own rules. src/proofs/sound.stet says what holds between any two of the heap's helpers, and src/proofs/balanced.stet what also holds between calls. The `ProofOnly` fields that they use are never worked out, and none is kept for each object or page. A program that imports the package proves some of its claims again when it's released, which adds about half a minute the first time.
+A program that imports the package proves some of its claims again when it's released, which adds about half a minute the first time.
 
 ## What's only tested
-- **The ceiling on work,** beyond the limits on copying. test/no_loops.tests reads the source, and fails if a call on a heap can reach a loop, or a call of std that isn't on its short list. It can't see an operator that loops, such as `==` on two lists. test/ceiling.stet times the same calls in a tiny heap and in six huge ones, one of them with 8,000 reserves and caps, and fails if they take a hundred times as long.
-- **That all memory is touched at startup.** On Linux, test/page_faults.sh fills and empties heaps of 101 layouts, and fails if a call takes a page fault. Memory isn't locked, so a system with swap can still take it back.
-- **The heap's choices:** which object moves, which page a new object gets, that moves finish oldest first, and that a free copies a whole first slice. test/models/same_answers.tests compares the heap's counts, refusals and bytes with those of a plain, slow heap that makes the same choices.
-- **The figures in bytes.** slow/memory.sh, which is run by hand, compares them with the peak memory of 301 programs on 64-bit Linux, to within 6 MiB.
-- **What doesn't compile.** The compiler refuses a copy of a heap, which is a `unique type`, and a cap that may be missing. test/misuse.sh tries both from a project that adds the package. slow/must_not_panic.sh proves the example under "In a program that mustn't panic" in one, and checks that `must not panic` is still rejected.
+Tests check each of these on some heaps, and no proof covers them.
+- **Each call has a fixed ceiling on its work.** Only the limits on copying are proved. test/no_loops.tests reads the source, and fails if a call on a heap can reach a loop, or a call of std that isn't on its short list. It can't see an operator that loops, such as `==` on two lists. test/ceiling.stet times the same calls in a tiny heap and in six huge ones, one of them with 8,000 reserves and caps, and fails if they take a hundred times as long.
+- **All memory is touched at startup.** On Linux, test/page_faults.sh fills and empties heaps of 101 layouts, and fails if a call takes a page fault. Memory isn't locked, so a system with swap can still take it back.
+- **The heap makes the choices that it should.** Those are which object moves, which page a new object gets, that moves finish oldest first, and that a free copies a whole first slice. test/models/same_answers.tests compares the heap's counts, refusals and bytes with those of a plain, slow heap that makes the same choices.
+- **The figures in bytes are right.** slow/memory.sh, which is run by hand, compares them with the peak memory of 301 programs on 64-bit Linux, to within 6 MiB.
+- **Some mistakes don't compile.** The compiler refuses a copy of a heap, which is a `unique type`, and a cap that may be missing. test/misuse.sh tries both from a project that adds the package. slow/must_not_panic.sh proves the example under "In a program that mustn't panic" in one, and checks that `must not panic` is still rejected.
 
 test/models/rules.tests also checks the proved rules after every call, and test/soak.stet runs 300,000 objects in exactly their budget of pages.
 
@@ -233,3 +258,19 @@ bench/main.stet frees objects at random and replaces them. These are its mean ti
 | 100,000 | 4,096 | 16 ns | 156 ns | 42 ns |
 
 bench/controller.stet turns over up to 150,400 objects of five classes in 20 MB of pages, with random reads and writes in between. Its 100 million calls take about 10 s there and 26.5 MB, counting the caller's own work and lists. Most of that time is cache misses: with a hundredth as many objects, the same calls take 2 s. That machine is shared, and its times can double from one run to the next.
+
+## Working on the package
+A change has to pass `stet prove --thorough`, and then `stet test --thorough --scripts`. NOTES.md lists the rules that it has to keep.
+
+| Place | What's there |
+|-|-|
+| src/ | The package's code is here, and src/heap.stet is the place to start. A .tests file here tests a module's insides, and a .fakes file lets other tests look at them. |
+| test/cases/ | These tests are worked examples, with a file for each feature. |
+| test/models/ | These tests make random calls, and compare the heap with two separate models. |
+| test/support/ | The tests' shared helpers and the plain heap are here. |
+| test/ | The .stet and .sh files are scripts, which `--scripts` runs. no_loops.tests checks the source. |
+| slow/ | These scripts take too long for every change, so run them by hand. |
+| probes/ | Each program here checks one heap, for the script of the same name in test/ or slow/. |
+| bench/ | These are benchmarks, which only report times. |
+
+The proofs are in layers. src/links.stet, src/pool.stet and src/memory.stet each keep their own rules. src/proofs/sound.stet says what holds between any two of the heap's helpers, and src/proofs/balanced.stet what also holds between calls. The `ProofOnly` fields that they use are never worked out, and none is kept for each object or page.
